@@ -1,0 +1,75 @@
+// These tests run the real main on a simulated network, disk and clock.
+import tasks
+import server/scenarios { power_loss, start, write_bytes }
+
+with scenarios
+
+const password = "sand and stone"
+
+fn with_server(scenario: fn()) {
+  scenarios.run(main, settings: ["--listen", "127.0.0.1:8090"], scenario)
+}
+
+// Returns what has arrived on the named connection, which is opened if need be.
+fn hear(connection: Str) -> Text {
+  write_bytes(connection, "", 1s).bytes().utf8_lossy().trim_end()
+}
+
+// Sends a line on the named connection, and returns what arrives.
+fn say(connection: Str, line: Str) -> Text {
+  write_bytes(connection, "{line}\n", 10s).bytes().utf8_lossy().trim_end()
+}
+
+// Opens a connection, skips the greeting and sends a first line.
+fn arrive(connection: Str, line: Str) -> Text {
+  _ = hear(connection)
+  say(connection, line)
+}
+
+// The player's connection has the same name as the player.
+fn join(name: Str) {
+  expect arrive(name, "join {name} {password}").starts_with("Welcome, {name}.")
+}
+
+// ## Signing in
+
+test "a name belongs to whoever joined with it, even after a power failure" {
+  with_server(() => {
+    join("ann")
+    power_loss()
+    start([])
+    expect arrive("thief", "join Ann another password").starts_with("! That name is taken.")
+    reply = write_bytes("thief", "login ann another password\n", 10s)
+    expect reply.bytes() == "! That name and password don't match.\n" and reply.is_closed()
+    expect arrive("ghost", "login bo {password}") == "! That name and password don't match."
+    expect arrive("back", "LOGIN Ann {password}\r").starts_with("Welcome, ann.")
+  })
+}
+
+test "a bad name or a weak password can be corrected" {
+  with_server(() => {
+    expect arrive("ann", "join a.n {password}").starts_with("! A name is")
+    expect say("ann", "join ann short").starts_with("! A password needs")
+    expect say("ann", "join ann").starts_with("! A password needs")
+    expect say("ann", "help").starts_with("Type: join")
+    expect say("ann", "join ann {password}").starts_with("Welcome, ann.")
+  })
+}
+
+test "a stranger's line that isn't a command closes the connection" {
+  with_server(() => {
+    expect arrive("robot", "EHLO x\njoin ann {password}").starts_with("! She doesn't talk")
+    join("ann")
+  })
+}
+
+test "when two join with one name at once, only one gets it" {
+  with_server(() => {
+    replies = simulate(only: [], () => {
+      tasks.map(["a", "b"], connection => arrive(connection, "join ann {password}"))
+    })
+
+    expect replies.count(reply => reply.starts_with("Welcome")) == 1
+    expect replies.count(reply => reply.starts_with("! That name is taken.")) == 1
+  })
+}
