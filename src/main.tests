@@ -73,3 +73,29 @@ test "when two join with one name at once, only one gets it" {
     expect replies.count(reply => reply.starts_with("! That name is taken.")) == 1
   })
 }
+
+// ## The museum
+
+test "players share one museum" {
+  with_server(() => {
+    join("ann")
+    join("bo")
+    expect say("ann", "museum").starts_with("The museum is empty.")
+    expect say("ann", "add A Tin  Can").starts_with("Added tin can.")
+    expect say("bo", "add tin can") == "! The museum already has that."
+    expect say("bo", "add comb").starts_with("Added comb.")
+    expect say("ann", "museum") == "The museum holds 2 objects: comb, tin can."
+  })
+}
+
+test "a player's mistakes don't close the connection" {
+  with_server(() => {
+    join("ann")
+    expect say("ann", "dance") == "! She doesn't follow you. Type: help"
+    expect say("ann", "add").starts_with("! Name an object")
+    expect say("ann", "add {"x".repeat(1_000)}") == "! That line is too long."
+    expect say("ann", "\nhelp").contains("add OBJECT")
+    reply = write_bytes("ann", "quit\n", 1s)
+    expect reply.bytes() == "Farewell.\n" and reply.is_closed()
+  })
+}

@@ -1,9 +1,14 @@
 // Why a request was refused, and what the player is told. A refused request changes nothing.
-pub table Refusal   | message: Str {
-  bad_name          | "A name is 1 to 20 letters, digits or hyphens."
-  bad_password      | "A password needs at least 8 characters, and mustn't be a common one."
-  name_taken        | "That name is taken. If it's yours, type: login NAME PASSWORD"
-  wrong_password    | "That name and password don't match."
-  too_many_players  | "The road is full, and can take no new players."
-  too_many_attempts | "There have been too many attempts. Try again later."
+pub table Refusal    | message: Str {
+  bad_name           | "A name is 1 to 20 letters, digits or hyphens."
+  bad_password       | "A password needs at least 8 characters, and mustn't be a common one."
+  name_taken         | "That name is taken. If it's yours, type: login NAME PASSWORD"
+  wrong_password     | "That name and password don't match."
+  too_many_players   | "The road is full, and can take no new players."
+  too_many_attempts  | "There have been too many attempts. Try again later."
+  unknown_command    | "She doesn't follow you. Type: help"
+  bad_object         | "Name an object in up to 40 letters, digits, spaces, hyphens or apostrophes."
+  object_exists      | "The museum already has that."
+  museum_full        | "The museum is full."
+  too_many_donations | "You've given as many objects as one player may."
 }

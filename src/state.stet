@@ -2,6 +2,7 @@
 import server/rules
 import server/saved_state
 import server/store
+import ./museum { Museum }
 import ./players { Player, PlayerName }
 import ./refusal { Refusal }
 
@@ -9,6 +10,7 @@ const max_players = 10_000
 
 pub type State {
   pub readonly players: store.Table<PlayerName, Player> = store.Table(max_rows: max_players),
+  pub museum: Museum = Museum(),
 }
 
 pub State is store.Tables

@@ -2,6 +2,7 @@
 import error
 import net
 import server/listener
+import ./session
 import ./sign_in
 
 pub const options: listener.Options = listener.Options {
@@ -19,7 +20,7 @@ pub fn handle_connection(edit connection: listener.Connection) {
 
 fn converse(edit connection: listener.Connection) {
   name = sign_in.identify(edit connection) else return
-  connection.send("Welcome, {name}.\n")
+  session.run(edit connection, name)
 }
 
 pub fn send_goodbye(socket: net.Conn, reason: listener.EndReason) {
