@@ -1,0 +1,64 @@
+// Clues, such as "has teeth" or "cannot eat": how they're read, and how they're worded.
+import ./words
+
+// Something that an object may or may not be like. It's a Verb's name and a phrase, as in
+// "can eat", and is never negative.
+pub type Trait = Text where Verb.from_name(it.cut(' ').0) is not none
+
+pub data Clue { about: Trait, holds: Bool }
+
+pub Clue is Ordered
+
+// "has a tail" is the opposite of "has no tail", so the article is kept apart from the Trait.
+pub data WordedClue { clue: Clue, article: Text? = none }
+
+table Verb | affirmed: Str | denied: Str {
+  have     | "has"         | "has no"
+  can      | "can"         | "cannot"
+  be       | "is"          | "is not"
+}
+
+// Returns the verb that these words begin with, whether it's affirmed, and how many words it takes.
+fn leading_verb(typed: [Str]) -> (Verb, Bool, Size)? {
+  match typed {
+    ["does" | "do", "not", "have", ..] => (:have, false, 3)
+    ["doesn't" | "don't", "have", ..] | ["has" | "have", "no", ..] => (:have, false, 2)
+    ["has" | "have", ..] => (:have, true, 1)
+    ["cannot" | "can't", ..] => (:can, false, 1)
+    ["can", "not", ..] => (:can, false, 2)
+    ["can", ..] => (:can, true, 1)
+    ["isn't" | "aren't", ..] => (:be, false, 1)
+    ["is" | "are", "not", ..] => (:be, false, 2)
+    ["is" | "are", ..] => (:be, true, 1)
+    else => none
+  }
+}
+
+pub fn parse(typed: [Text]) -> WordedClue? {
+  (verb, holds, verb_size) = try leading_verb(typed.map(word => word[..]))
+  var rest = typed[verb_size..], article: Text? = none
+  if verb is :have and rest.first() is some(first) and words.is_article(first) {
+    article = first
+    rest = rest[1..]
+  }
+
+  // A second negative, or a second article, would give one Trait two spellings.
+  first = try rest.first()
+  if first[..] is "no" | "not" or (verb is :have and words.is_article(first)) { return none }
+  WordedClue { clue: Clue { about: "{verb.name} {try words.phrase(rest)}", holds }, article }
+}
+
+// The verb, and the words that follow it.
+fn WordedClue.parts(self) -> (Verb, Text) {
+  (verb_name, after) = @clue.about.cut(' ')
+  verb = Verb.from_name(verb_name) else panic("a Trait begins with a verb")
+  phrase = after else panic("a Trait has a phrase")
+  if @clue.holds and @article is some(article) { return (verb, "{article} {phrase}") }
+  (verb, phrase)
+}
+
+// As in "has a tail".
+pub fn WordedClue.in_third_person(self) -> Text {
+  (verb, phrase) = @parts()
+  "{if @clue.holds { verb.affirmed } else { verb.denied }} {phrase}"
+}
