@@ -1,7 +1,10 @@
 // The commands that write. Each edits a draft of the State, which is discarded if it's refused.
+import ./museum { Museum }
 import ./players { PlayerName }
-import ./protocol
+import ./protocol { Readings, Statement }
+import ./refusal { Refusal }
 import ./state { State }
+import ./wording
 
 // Returns the reply.
 pub fn run(edit state: State, player: PlayerName, command: protocol.Command) -> Text {
@@ -10,5 +13,22 @@ pub fn run(edit state: State, player: PlayerName, command: protocol.Command) -> 
       state.museum.add(object, player)
       "Added {object}. She can't tell it from anything else until players vouch for facts about it."
     }
+    :vouch(readings) => {
+      statement = intended(state.museum, readings)
+      fact = state.museum.vouch(statement.object, statement.said, player)
+      "Noted. {wording.fact(statement.object, statement.said.clue.about, fact)}"
+    }
+    :retract(readings) => {
+      statement = intended(state.museum, readings)
+      fact = state.museum.retract(statement.object, statement.said.clue, player)
+      if fact.voices.is_empty() { return "Retracted." }
+      "Retracted. {wording.fact(statement.object, statement.said.clue.about, fact)}"
+    }
   }
+}
+
+// The reading with the longest name that's in the museum.
+fn intended(museum: Museum, readings: Readings) -> Statement {
+  readings.last_where(reading => museum.objects.has(reading.object))
+    else fail Refusal.no_such_object
 }

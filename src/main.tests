@@ -99,3 +99,46 @@ test "a player's mistakes don't close the connection" {
     expect reply.bytes() == "Farewell.\n" and reply.is_closed()
   })
 }
+
+test "a fact is confirmed only while two more players are for it than against it" {
+  with_server(() => {
+    for name in ["ann", "bo", "cy"] { join(name) }
+    _ = say("ann", "add dog")
+    for _ in 0..2 {
+      expect say("ann", "vouch dog has a tail")
+        == "Noted. Unconfirmed: dog has a tail (1 for, 0 against, needs 1 more)."
+    }
+
+    expect say("bo", "vouch dog has tail") == "Noted. Confirmed: dog has a tail (2 for, 0 against)."
+    expect say("cy", "vouch dog has no tail")
+      == "Noted. Unconfirmed: dog has a tail (2 for, 1 against, needs 1 more)."
+    expect say("bo", "retract dog has no tail") == "! You haven't vouched for that."
+    expect say("bo", "retract dog has a tail")
+      == "Retracted. Unconfirmed: dog has a tail (1 for, 1 against, needs 2 more)."
+    expect say("ann", "vouch dog has no tail")
+      == "Noted. Confirmed: dog has no tail (2 for, 0 against)."
+
+    _ = say("ann", "vouch dog can eat")
+    expect say("cy", "look dog") == """
+      dog, given by ann
+        Confirmed: dog has no tail (2 for, 0 against).
+        Unconfirmed: dog can eat (1 for, 0 against, needs 1 more).
+      """
+  })
+}
+
+test "a name or a fact may have a verb in it" {
+  with_server(() => {
+    join("ann")
+    for object in ["tin", "tin can", "knife"] { _ = say("ann", "add {object}") }
+    for statement in ["tin can has a lid", "tin can melt", "knife has a can opener"] {
+      expect say("ann", "vouch {statement}").starts_with("Noted.")
+    }
+
+    expect say("ann", "look tin can").contains("has a lid")
+    expect say("ann", "look tin").contains("can melt")
+      and not say("ann", "look tin").contains("lid")
+    expect say("ann", "vouch tin melts").starts_with("! Say that an object has")
+    expect say("ann", "vouch fork has tines").starts_with("! The museum has no such object.")
+  })
+}

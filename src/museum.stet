@@ -1,21 +1,28 @@
-// The museum's objects.
+// The museum's objects, and the facts about them.
 import server/store
+import ./clues { Clue, Trait, WordedClue }
+import ./facts { Fact }
 import ./players { PlayerName }
 import ./refusal { Refusal }
 import ./words { ObjectName }
 
 const max_objects = 1_000
 const max_objects_per_donor = 100
+const max_facts_per_object = 300
+const max_facts_per_object_and_witness = 100
 
 pub data Exhibit { donor: PlayerName }
 
 pub type Museum {
   pub readonly objects: store.Table<ObjectName, Exhibit> = store.Table(max_rows: max_objects),
+  pub readonly facts: store.Table<(ObjectName, Trait), Fact> = store.Table(),
 }
 
 pub Museum is store.Tables
 
 pub fn Museum.new() -> Museum { Museum {} }
+
+// ## Objects
 
 // In alphabetical order.
 pub fn Museum.object_names(self) -> List<ObjectName> { @objects.all().keys() }
@@ -26,4 +33,39 @@ pub fn Museum.add(edit self, name: ObjectName, donor: PlayerName) {
   donated = @objects.all().values().count(exhibit => exhibit.donor == donor)
   if donated >= max_objects_per_donor { fail Refusal.too_many_donations }
   @objects.insert(name, Exhibit { donor })
+}
+
+// ## Facts
+
+pub fn Museum.facts_about(self, object: ObjectName) -> List<(Trait, Fact)> {
+  if not @objects.has(object) { fail Refusal.no_such_object }
+  @facts.all().under(object).map(row => (row.key().1, row.value()))
+}
+
+// Replaces whatever the witness said before about this trait of the object. Returns the fact.
+pub fn Museum.vouch(edit self, object: ObjectName, said: WordedClue, witness: PlayerName) -> Fact {
+  if not @objects.has(object) { fail Refusal.no_such_object }
+  var fact = @facts.get((object, said.clue.about)) else Fact()
+  if fact.voices.is_empty() and @facts.count_under(object) >= max_facts_per_object {
+    fail Refusal.too_many_facts
+  }
+
+  if not fact.voices.has(witness) {
+    vouched = @facts_about(object).count(((_, other)) => other.voices.has(witness))
+    if vouched >= max_facts_per_object_and_witness { fail Refusal.too_many_vouches }
+  }
+
+  fact.vouch(witness, said.clue.holds, said.article)
+  @facts.put((object, said.clue.about), fact)
+  fact
+}
+
+// Takes back what the witness said. Returns the fact.
+pub fn Museum.retract(edit self, object: ObjectName, said: Clue, witness: PlayerName) -> Fact {
+  key = (object, said.about)
+  var fact = @facts.get(key) else fail Refusal.not_vouched
+  if fact.voices.get(witness) != some(said.holds) { fail Refusal.not_vouched }
+  fact.retract(witness)
+  if fact.voices.is_empty() { @facts.remove(key) } else { @facts.put(key, fact) }
+  fact
 }

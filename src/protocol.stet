@@ -1,17 +1,28 @@
 // Parses a signed-in player's line into a request.
+import ./clues { WordedClue }
 import ./refusal { Refusal }
 import ./words { ObjectName }
 
 pub type Request = query(Query) | command(Command) | nothing | quit
 
 // A query only reads.
-pub type Query = help | museum
+pub type Query = help | museum | look(ObjectName)
 
-pub type Command = | add(ObjectName)
+pub type Command = add(ObjectName) | vouch(Readings) | retract(Readings)
+
+pub data Statement { object: ObjectName, said: WordedClue }
+
+// "tin can has a lid" might be about a tin or a tin can, so only the museum can say what it means.
+// These are the possibilities, from the shortest name to the longest.
+pub type Readings = List<Statement>
 
 pub const help = """
   museum                  list the objects
   add OBJECT              give the museum an object, as in: add comb
+  look OBJECT             see what's been said about an object
+  vouch OBJECT FACT       stand behind a fact, as in: vouch comb has teeth
+                          a FACT begins: has, has no, can, cannot, is, is not
+  retract OBJECT FACT     take back what you vouched for
   quit                    leave
   """
 
@@ -23,6 +34,9 @@ pub fn parse(line: [u8]) -> Request {
     "help" => :query(:help)
     "museum" if rest.is_empty() => :query(:museum)
     "add" => :command(:add(parse_object(rest)))
+    "look" => :query(:look(parse_object(rest)))
+    "vouch" => :command(:vouch(parse_statement(rest)))
+    "retract" => :command(:retract(parse_statement(rest)))
     "quit" if rest.is_empty() => :quit
     else => fail Refusal.unknown_command
   }
@@ -30,4 +44,16 @@ pub fn parse(line: [u8]) -> Request {
 
 fn parse_object(typed: [Text]) -> ObjectName {
   words.object_name(typed) else fail Refusal.bad_object
+}
+
+fn parse_statement(typed: [Text]) -> Readings {
+  var readings = List<Statement>()
+  for at in 1..typed.size {
+    object = words.object_name(typed[..at]) else continue
+    said = clues.parse(typed[at..]) else continue
+    readings.push(Statement { object, said })
+  }
+
+  if readings.is_empty() { fail Refusal.bad_statement }
+  readings
 }

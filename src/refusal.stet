@@ -11,4 +11,9 @@ pub table Refusal    | message: Str {
   object_exists      | "The museum already has that."
   museum_full        | "The museum is full."
   too_many_donations | "You've given as many objects as one player may."
+  bad_statement      | "Say that an object has, can or is something, as in: vouch comb cannot eat"
+  no_such_object     | "The museum has no such object. Type: museum, or: add OBJECT"
+  not_vouched        | "You haven't vouched for that."
+  too_many_facts     | "That object's label has no room for a new fact."
+  too_many_vouches   | "You've vouched for as many facts about that object as one player may."
 }

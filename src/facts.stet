@@ -1,0 +1,40 @@
+// What players have said about one trait of one object, and whether that settles it.
+import server/store
+import ./players { PlayerName }
+
+pub type Fact {
+  // Whether each witness says that the trait holds. A player has one voice, however often they
+  // vouch.
+  pub readonly voices: Map<PlayerName, Bool> = Map(),
+  pub readonly article: Text? = none,  // as the first witness to use one worded it
+}
+
+pub Fact is store.Row
+
+pub fn Fact.new() -> Fact { Fact {} }
+
+// How far one side has to lead the other.
+pub const lead_to_confirm = 2
+
+pub fn Fact.count(self, holds: Bool) -> Size { @voices.count((_, voice) => voice == holds) }
+
+// Whether the trait is confirmed to hold, or confirmed not to. It's none while that's unknown.
+pub fn Fact.verdict(self) -> Bool? {
+  spec yes = @voices.count((_, voice) => voice)
+  spec no = @voices.count((_, voice) => not voice)
+  claim (result == some(true)) == (yes >= no + 2)
+  claim (result == some(false)) == (no >= yes + 2)
+
+  // Neither silence nor a lone player settles anything.
+  claim if @voices.size < 2 { result is none }
+
+  lead = @count(true) - @count(false)
+  if lead.abs() >= lead_to_confirm { lead > 0 } else { none }
+}
+
+pub fn Fact.vouch(edit self, witness: PlayerName, holds: Bool, article: Text?) {
+  @voices[witness] = holds
+  if @article is none and holds { @article = article }
+}
+
+pub fn Fact.retract(edit self, witness: PlayerName) { @voices.swap_remove(witness) }
