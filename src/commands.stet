@@ -7,11 +7,15 @@ import ./state { State }
 import ./wording
 
 // Returns the reply.
-pub fn run(edit state: State, player: PlayerName, command: protocol.Command) -> Text {
+pub fn run(edit state: State, player: PlayerName, command: protocol.Command, now: Moment) -> Text {
   match command {
     :add(object) => {
-      state.museum.add(object, player)
+      state.museum.add(object, player, now)
       "Added {object}. She can't tell it from anything else until players vouch for facts about it."
+    }
+    :remove(object) => {
+      state.museum.remove(object, player, now)
+      "Removed {object}."
     }
     :vouch(readings) => {
       statement = intended(state.museum, readings)

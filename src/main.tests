@@ -1,6 +1,6 @@
 // These tests run the real main on a simulated network, disk and clock.
 import tasks
-import server/scenarios { power_loss, start, write_bytes }
+import server/scenarios { power_loss, start, wait, write_bytes }
 
 with scenarios
 
@@ -140,5 +140,26 @@ test "a name or a fact may have a verb in it" {
       and not say("ann", "look tin").contains("lid")
     expect say("ann", "vouch tin melts").starts_with("! Say that an object has")
     expect say("ann", "vouch fork has tines").starts_with("! The museum has no such object.")
+  })
+}
+
+test "an object with no confirmed facts can be removed by its donor, and later by anyone" {
+  with_server(() => {
+    join("ann")
+    join("bo")
+    for object in ["cmob", "comb", "prank"] { _ = say("ann", "add {object}") }
+    for name in ["ann", "bo"] { _ = say(name, "vouch comb has teeth") }
+    _ = say("ann", "vouch prank is funny")
+    expect say("ann", "remove cmob") == "Removed cmob."
+    expect say("ann", "remove comb") == "! An object stays while it has a confirmed fact."
+
+    wait(9m)
+    expect say("bo", "remove prank").starts_with("! Only its donor")
+    wait(1m)
+    expect say("bo", "remove prank") == "Removed prank."
+    expect say("bo", "museum") == "The museum holds 1 object: comb."
+
+    _ = say("bo", "add prank")
+    expect say("bo", "look prank").contains("Nothing is known.")
   })
 }

@@ -10,8 +10,9 @@ const max_objects = 1_000
 const max_objects_per_donor = 100
 const max_facts_per_object = 300
 const max_facts_per_object_and_witness = 100
+const time_to_describe = 10m
 
-pub data Exhibit { donor: PlayerName }
+pub data Exhibit { donor: PlayerName, added_at: Moment }
 
 pub type Museum {
   pub readonly objects: store.Table<ObjectName, Exhibit> = store.Table(max_rows: max_objects),
@@ -27,12 +28,27 @@ pub fn Museum.new() -> Museum { Museum {} }
 // In alphabetical order.
 pub fn Museum.object_names(self) -> List<ObjectName> { @objects.all().keys() }
 
-pub fn Museum.add(edit self, name: ObjectName, donor: PlayerName) {
+pub fn Museum.add(edit self, name: ObjectName, donor: PlayerName, now: Moment) {
   if @objects.has(name) { fail Refusal.object_exists }
   if @objects.size() >= max_objects { fail Refusal.museum_full }
   donated = @objects.all().values().count(exhibit => exhibit.donor == donor)
   if donated >= max_objects_per_donor { fail Refusal.too_many_donations }
-  @objects.insert(name, Exhibit { donor })
+  @objects.insert(name, Exhibit { donor, added_at: now })
+}
+
+// An object that nobody describes might fit any riddle, so a typo or a prank would silence the
+// sphinx for good if it couldn't be removed.
+pub fn Museum.remove(edit self, name: ObjectName, player: PlayerName, now: Moment) {
+  exhibit = @objects.get(name) else fail Refusal.no_such_object
+  label = @facts_about(name)
+  if label.any(((_, fact)) => fact.verdict() is not none) { fail Refusal.object_described }
+  if player != exhibit.donor and now < exhibit.added_at + time_to_describe {
+    fail Refusal.object_too_new
+  }
+
+  for (about, _) in label { @facts.remove((name, about)) }
+
+  @objects.remove(name)
 }
 
 // ## Facts

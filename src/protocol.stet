@@ -8,7 +8,7 @@ pub type Request = query(Query) | command(Command) | nothing | quit
 // A query only reads.
 pub type Query = help | museum | look(ObjectName)
 
-pub type Command = add(ObjectName) | vouch(Readings) | retract(Readings)
+pub type Command = add(ObjectName) | remove(ObjectName) | vouch(Readings) | retract(Readings)
 
 pub data Statement { object: ObjectName, said: WordedClue }
 
@@ -19,6 +19,7 @@ pub type Readings = List<Statement>
 pub const help = """
   museum                  list the objects
   add OBJECT              give the museum an object, as in: add comb
+  remove OBJECT           clear out an object that has no confirmed facts
   look OBJECT             see what's been said about an object
   vouch OBJECT FACT       stand behind a fact, as in: vouch comb has teeth
                           a FACT begins: has, has no, can, cannot, is, is not
@@ -34,6 +35,7 @@ pub fn parse(line: [u8]) -> Request {
     "help" => :query(:help)
     "museum" if rest.is_empty() => :query(:museum)
     "add" => :command(:add(parse_object(rest)))
+    "remove" => :command(:remove(parse_object(rest)))
     "look" => :query(:look(parse_object(rest)))
     "vouch" => :command(:vouch(parse_statement(rest)))
     "retract" => :command(:retract(parse_statement(rest)))

@@ -16,4 +16,6 @@ pub table Refusal    | message: Str {
   not_vouched        | "You haven't vouched for that."
   too_many_facts     | "That object's label has no room for a new fact."
   too_many_vouches   | "You've vouched for as many facts about that object as one player may."
+  object_described   | "An object stays while it has a confirmed fact."
+  object_too_new     | "Only its donor may remove an object in its first ten minutes."
 }

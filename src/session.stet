@@ -23,7 +23,7 @@ pub fn run(edit connection: listener.Connection, player: PlayerName) {
 
     reply = match protocol.parse(line) {
       :query(query) => queries.run(database.state(), query)
-      :command(command) => change(state => commands.run(edit state, player, command))
+      :command(command) => change((state, now) => commands.run(edit state, player, command, now))
       :nothing => continue
       :quit => return connection.send("Farewell.\n")
     } catch Refusal(refusal) {

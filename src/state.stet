@@ -21,10 +21,12 @@ pub State is saved_state.Stored {
   fn rules(_before: State, _after: State, edit _tx: saved_state.Tx) {}
 }
 
-// Runs `apply` on a draft of the State, and waits until its edits are on disk. If it fails, they're
-// discarded.
-pub fn change<T: Copy + Owned>(apply: pure fn(edit State) -> T fails Refusal uses nothing) -> T {
-  database.change(rules.no_caller(), (state, _) => apply(edit state))
+// Runs `apply` on a draft of the State and the time, and waits until its edits are on disk. If it
+// fails, they're discarded.
+pub fn change<T: Copy + Owned>(
+  apply: pure fn(edit State, Moment) -> T fails Refusal uses nothing,
+) -> T {
+  database.change(rules.no_caller(), (state, tx) => apply(edit state, tx.now))
 }
 
 pub fn State.add_player(edit self, name: PlayerName, password_hash: Str) {
