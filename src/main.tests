@@ -163,3 +163,30 @@ test "an object with no confirmed facts can be removed by its donor, and later b
     expect say("bo", "look prank").contains("Nothing is known.")
   })
 }
+
+// Ann and Bo both vouch for each statement.
+fn confirm(statements: [Str]) {
+  for name in ["ann", "bo"] {
+    for statement in statements { expect say(name, "vouch {statement}").starts_with("Noted.") }
+  }
+}
+
+test "the notebook lists two objects until a confirmed fact sets them apart" {
+  with_server(() => {
+    join("ann")
+    join("bo")
+    for object in ["comb", "dog"] { _ = say("ann", "add {object}") }
+    expect say("ann", "notebook").ends_with("comb and dog. What is true of just one of them?")
+
+    confirm(["comb has teeth", "dog has teeth", "dog has a tail"])
+    _ = say("ann", "vouch comb has no tail")
+    expect say("ann", "notebook") == """
+      She cannot tell these apart (page 1 of 1):
+        comb and dog. She knows that dog has a tail. And comb?
+      """
+    expect say("ann", "notebook two") == "! Her notebook has no such page."
+
+    _ = say("bo", "vouch comb has no tail")
+    expect say("ann", "notebook").starts_with("Her notebook is empty")
+  })
+}

@@ -58,6 +58,11 @@ pub fn Museum.facts_about(self, object: ObjectName) -> List<(Trait, Fact)> {
   @facts.all().under(object).map(row => (row.key().1, row.value()))
 }
 
+// Words a clue as the object's witnesses did.
+pub fn Museum.word(self, object: ObjectName, clue: Clue) -> WordedClue {
+  WordedClue { clue, article: @facts.get((object, clue.about))?.article }
+}
+
 // Replaces whatever the witness said before about this trait of the object. Returns the fact.
 pub fn Museum.vouch(edit self, object: ObjectName, said: WordedClue, witness: PlayerName) -> Fact {
   if not @objects.has(object) { fail Refusal.no_such_object }

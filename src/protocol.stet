@@ -6,7 +6,7 @@ import ./words { ObjectName }
 pub type Request = query(Query) | command(Command) | nothing | quit
 
 // A query only reads.
-pub type Query = help | museum | look(ObjectName)
+pub type Query = help | museum | look(ObjectName) | notebook(page: Int)
 
 pub type Command = add(ObjectName) | remove(ObjectName) | vouch(Readings) | retract(Readings)
 
@@ -24,6 +24,7 @@ pub const help = """
   vouch OBJECT FACT       stand behind a fact, as in: vouch comb has teeth
                           a FACT begins: has, has no, can, cannot, is, is not
   retract OBJECT FACT     take back what you vouched for
+  notebook [PAGE]         see which objects she cannot tell apart
   quit                    leave
   """
 
@@ -39,6 +40,8 @@ pub fn parse(line: [u8]) -> Request {
     "look" => :query(:look(parse_object(rest)))
     "vouch" => :command(:vouch(parse_statement(rest)))
     "retract" => :command(:retract(parse_statement(rest)))
+    "notebook" if rest.is_empty() => :query(:notebook(1))
+    "notebook" => :query(:notebook(rest.join(" ").to_int() else fail Refusal.no_such_page))
     "quit" if rest.is_empty() => :quit
     else => fail Refusal.unknown_command
   }

@@ -1,5 +1,6 @@
 // The requests that only read.
 import ./museum { Museum }
+import ./notebook
 import ./protocol
 import ./refusal { Refusal }
 import ./state { State }
@@ -12,6 +13,7 @@ pub fn run(state: State, query: protocol.Query) -> Text {
     :help => protocol.help
     :museum => list_objects(state.museum)
     :look(object) => look(state.museum, object)
+    :notebook(page) => notebook.show(state.museum, page)
   }
 }
 

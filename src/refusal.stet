@@ -18,4 +18,5 @@ pub table Refusal    | message: Str {
   too_many_vouches   | "You've vouched for as many facts about that object as one player may."
   object_described   | "An object stays while it has a confirmed fact."
   object_too_new     | "Only its donor may remove an object in its first ten minutes."
+  no_such_page       | "Her notebook has no such page."
 }

@@ -1,5 +1,6 @@
 // A signed-in player's conversation. A write gets its reply only once it's on disk, and a read sees
 // only what's on disk.
+import cores
 import server/listener
 import ./commands
 import ./players { PlayerName }
@@ -22,7 +23,7 @@ pub fn run(edit connection: listener.Connection, player: PlayerName) {
     }
 
     reply = match protocol.parse(line) {
-      :query(query) => queries.run(database.state(), query)
+      :query(query) => run_query(query)
       :command(command) => change((state, now) => commands.run(edit state, player, command, now))
       :nothing => continue
       :quit => return connection.send("Farewell.\n")
@@ -32,4 +33,10 @@ pub fn run(edit connection: listener.Connection, player: PlayerName) {
 
     connection.send("{reply}\n")
   }
+}
+
+// The notebook of a large museum takes a while, so other players are served meanwhile.
+fn run_query(query: protocol.Query) -> Text {
+  state = database.state()
+  cores.compute(() => queries.run(state, query)) else fail listener.EndReason.aborted
 }

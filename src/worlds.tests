@@ -1,0 +1,66 @@
+// Small museums for tests, and a plain model of what the spec says about them. The model calls
+// nothing of the game's.
+import random
+import ./clues { Clue, WordedClue }
+import ./museum { Museum }
+
+// What players have said about one trait of one object. Only `yes` and `no` are confirmed.
+pub type Said = yes | no | nothing | lone_yes | lone_no | disputed
+
+// A row for each object, and a column for each trait.
+pub type World = List<List<Said>>
+
+pub fn name_of(object: Int) -> Text { "object {object.zero_pad(3)}" }
+
+pub fn clue(column: Int, holds: Bool) -> Clue { Clue { about: "have part {column}", holds } }
+
+// Each row is a text such as "yn?", for yes, no and nothing said.
+pub fn drawn(rows: [Str]) -> World {
+  rows.map(row => row.bytes.map(c => match c {
+    'y' => Said.yes
+    'n' => Said.no
+    else => Said.nothing
+  }))
+}
+
+// Up to six objects and seven traits, most of them confirmed.
+pub fn random_world(seed: u64) -> World {
+  var rng = random.new(seed), world = List<List<Said>>()
+  traits = rng.between(0, 7)
+  for _ in 0..rng.between(0, 6) {
+    var row = List<Said>()
+    for _ in 0..traits {
+      row.push(Said.all[rng.below(if rng.chance(0.6) { 2 } else { 6 })])
+    }
+
+    world.push(row)
+  }
+
+  world
+}
+
+table voices(said: Said) -> List<Bool> {
+  :yes      => [true, true]
+  :no       => [false, false]
+  :nothing  => []
+  :lone_yes => [true]
+  :lone_no  => [false]
+  :disputed => [false, true, false]
+}
+
+pub fn museum_of(world: World) -> Museum {
+  var museum = Museum()
+  for object, row in world {
+    museum.add(name_of(object), "donor-{object}", Moment.epoch())
+    for column, said in row {
+      for witness, holds in voices(said) {
+        worded = WordedClue { clue: clue(column, holds) }
+        _ = museum.vouch(name_of(object), worded, "witness-{column}-{witness}")
+      }
+    }
+  }
+
+  museum
+}
+
+pub fn are_opposed(a: Said, b: Said) -> Bool { (a, b) is (:yes, :no) | (:no, :yes) }
