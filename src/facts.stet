@@ -18,12 +18,15 @@ pub const lead_to_confirm = 2
 
 pub fn Fact.count(self, holds: Bool) -> Size { @voices.count((_, voice) => voice == holds) }
 
+pub spec fn Fact.confirmed(self) -> Bool? {
+  yes = @voices.count((_, voice) => voice)
+  no = @voices.count((_, voice) => not voice)
+  if yes >= no + 2 { some(true) } else if no >= yes + 2 { some(false) } else { none }
+}
+
 // Whether the trait is confirmed to hold, or confirmed not to. It's none while that's unknown.
 pub fn Fact.verdict(self) -> Bool? {
-  spec yes = @voices.count((_, voice) => voice)
-  spec no = @voices.count((_, voice) => not voice)
-  claim (result == some(true)) == (yes >= no + 2)
-  claim (result == some(false)) == (no >= yes + 2)
+  claim result == @confirmed()
 
   // Neither silence nor a lone player settles anything.
   claim if @voices.size < 2 { result is none }

@@ -53,6 +53,17 @@ pub fn Museum.remove(edit self, name: ObjectName, player: PlayerName, now: Momen
 
 // ## Facts
 
+pub spec fn Museum.confirmed(self, object: ObjectName, about: Trait) -> Bool? {
+  if @facts.row((object, about)) is some(fact) { fact.confirmed() } else { none }
+}
+
+// Whether the object is confirmed to have the trait, or confirmed not to. It's none if unknown.
+pub fn Museum.verdict(self, object: ObjectName, about: Trait) -> Bool? {
+  claim result == @confirmed(object, about)
+
+  (try @facts.get((object, about))).verdict()
+}
+
 pub fn Museum.facts_about(self, object: ObjectName) -> List<(Trait, Fact)> {
   if not @objects.has(object) { fail Refusal.no_such_object }
   @facts.all().under(object).map(row => (row.key().1, row.value()))

@@ -3,6 +3,7 @@
 import random
 import ./clues { Clue, WordedClue }
 import ./museum { Museum }
+import ./riddles { Riddle }
 
 // What players have said about one trait of one object. Only `yes` and `no` are confirmed.
 pub type Said = yes | no | nothing | lone_yes | lone_no | disputed
@@ -64,3 +65,39 @@ pub fn museum_of(world: World) -> Museum {
 }
 
 pub fn are_opposed(a: Said, b: Said) -> Bool { (a, b) is (:yes, :no) | (:no, :yes) }
+
+// A clue in the model is a column, and `yes` or `no`.
+pub type Hint = (Int, Said)
+
+// The objects that might fit, whatever the unknown facts turn out to be.
+fn candidates(world: World, hints: [Hint]) -> List<Int> {
+  var found = List<Int>()
+  for object, row in world {
+    if not hints.any(((column, said)) => are_opposed(row[column], said)) { found.push(object) }
+  }
+
+  found
+}
+
+pub fn is_good_riddle(world: World, answer: Int, hints: [Hint]) -> Bool {
+  not hints.is_empty()
+    and hints.all(((column, said)) => world[answer][column] == said)
+    and candidates(world, hints) == [answer]
+    and hints.all(hint => candidates(world, hints.filter(other => other != hint)).size > 1)
+}
+
+// Every set of clues that leans the way that this object's row does, whether confirmed or not.
+pub fn hint_sets(row: [Said]) -> List<List<Hint>> {
+  var sets: List<List<Hint>> = [[]]
+  for column, said in row {
+    hint: Hint = (column, if said is :yes | :lone_yes { :yes } else { :no })
+    sets += sets.map(hints => hints + [hint])
+  }
+
+  sets[1..]
+}
+
+pub fn riddle_of(answer: Int, hints: [Hint]) -> Riddle {
+  clues = hints.map(((column, said)) => clue(column, said is :yes))
+  Riddle { answer: name_of(answer), clues: clues.sorted() }
+}

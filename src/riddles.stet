@@ -1,0 +1,116 @@
+// What a riddle is, and when it's fair. The search in compose.stet only proposes riddles, and
+// `is_fair` decides.
+import ./clues { Clue, Trait }
+import ./museum { Museum }
+import ./words { ObjectName }
+
+// The clues are kept in order and without repeats, so that a set of them has just one form.
+pub data Riddle { answer: ObjectName, clues: List<Clue> }
+  where clues.size >= 1 and every i in 1..clues.size { clues[i - 1] < clues[i] }
+
+// Whether a confirmed fact contradicts the clue. An unknown one doesn't.
+pub spec fn is_ruled_out(museum: Museum, object: ObjectName, clue: Clue) -> Bool {
+  museum.confirmed(object, clue.about) == some(not clue.holds)
+}
+
+pub spec fn is_rival(museum: Museum, riddle: Riddle, object: ObjectName) -> Bool {
+  museum.objects.row(object) is not none and object != riddle.answer
+}
+
+pub spec fn answer_fits(museum: Museum, riddle: Riddle) -> Bool {
+  museum.objects.row(riddle.answer) is not none and every clue in riddle.clues {
+    museum.confirmed(riddle.answer, clue.about) == some(clue.holds)
+  }
+}
+
+pub spec fn no_rival_fits(museum: Museum, riddle: Riddle) -> Bool {
+  every object: ObjectName {
+    if is_rival(museum, riddle, object) {
+      any clue in riddle.clues { is_ruled_out(museum, object, clue) }
+    }
+  }
+}
+
+// No other clue rules out this object.
+pub spec fn hangs_on(museum: Museum, riddle: Riddle, object: ObjectName, clue: Clue) -> Bool {
+  every other in riddle.clues { other == clue or not is_ruled_out(museum, object, other) }
+}
+
+// Without this clue, some other object might fit.
+pub spec fn is_needed(museum: Museum, riddle: Riddle, clue: Clue) -> Bool {
+  any object: ObjectName {
+    is_rival(museum, riddle, object) and hangs_on(museum, riddle, object, clue)
+  }
+}
+
+pub spec fn meets_the_rules(museum: Museum, riddle: Riddle) -> Bool {
+  answer_fits(museum, riddle)
+    and no_rival_fits(museum, riddle)
+    and every clue in riddle.clues { is_needed(museum, riddle, clue) }
+}
+
+// The riddle's clues that rule out this object.
+pub fn objections(museum: Museum, riddle: Riddle, object: ObjectName) -> List<Clue> {
+  claim every clue: Clue {
+    result.has(clue) == (riddle.clues.has(clue) and is_ruled_out(museum, object, clue))
+  }
+
+  riddle.clues.filter(clue => museum.verdict(object, clue.about) == some(not clue.holds))
+}
+
+fn rivals_of(museum: Museum, riddle: Riddle) -> List<ObjectName> {
+  claim every object: ObjectName { result.has(object) == is_rival(museum, riddle, object) }
+
+  museum.object_names().filter(object => object != riddle.answer)
+}
+
+fn fits_answer(museum: Museum, riddle: Riddle) -> Bool {
+  claim result == answer_fits(museum, riddle)
+
+  museum.objects.has(riddle.answer)
+    and riddle.clues.all(clue => museum.verdict(riddle.answer, clue.about) == some(clue.holds))
+}
+
+pub fn is_fair(museum: Museum, riddle: Riddle) -> Bool {
+  claim result == meets_the_rules(museum, riddle)
+
+  // A clue is needed if it's the only one to rule out some rival.
+  var needed = Set<Clue>()
+  rivals = rivals_of(museum, riddle)
+  for at, rival in rivals {
+    invariant every i in 0..at {
+      any clue in riddle.clues { is_ruled_out(museum, rivals[i], clue) }
+    }
+
+    invariant every clue in needed { is_needed(museum, riddle, clue) }
+    invariant every i in 0..at {
+      every clue in riddle.clues {
+        if hangs_on(museum, riddle, rivals[i], clue) { needed.has(clue) }
+      }
+    }
+
+    against = objections(museum, riddle, rival)
+    first = against.first() else return false
+    if against.all(clue => clue == first) { needed.add(first) }
+  }
+
+  fits_answer(museum, riddle) and riddle.clues.all(clue => needed.has(clue))
+}
+
+// The harm to rule out: a traveler names an object that really fits, and is told that it's wrong.
+// `truth` is the traits that the object really has, and may be anything that the confirmed facts
+// allow.
+pub proof fn no_other_answer_is_right(
+  museum: Museum,
+  riddle: Riddle,
+  object: ObjectName,
+  truth: Set<Trait>,
+) {
+  require meets_the_rules(museum, riddle), museum.objects.row(object) is not none
+  require every about: Trait {
+    if museum.confirmed(object, about) is some(holds) { truth.has(about) == holds }
+  }
+
+  claim (every clue in riddle.clues { truth.has(clue.about) == clue.holds })
+    == (object == riddle.answer)
+}
