@@ -1,0 +1,81 @@
+import ./worlds { Hint, World }
+
+// Asks riddles until there are none left, and returns them in order.
+fn ask_all(world: World, seed: u64, effort: Int) -> List<Riddle> {
+  museum = worlds.museum_of(world)
+  var archive = Archive(), asked = List<Riddle>(), steps = effort
+  loop {
+    match compose(museum, archive, seed +% u64(asked.size), steps) {
+      :found(riddle) => {
+        expect archive.record(museum, riddle)
+        asked.push(riddle)
+        steps = effort
+      }
+      :needs_effort => steps *= 2
+      :none_left => return asked
+    }
+  }
+}
+
+// The model's riddles, each with how much she should like it.
+fn all_riddles(world: World) -> Map<Riddle, (Int, Int)> {
+  var found = Map<Riddle, (Int, Int)>()
+  for answer, row in world {
+    for hints in worlds.hint_sets(row) {
+      if not worlds.is_good_riddle(world, answer, hints) { continue }
+      lures = hints.map(((column, said)) => world.count(other => other[column] == said) - 1)
+      found[worlds.riddle_of(answer, hints)] = (lures.min() else panic("no clues"), -hints.size)
+    }
+  }
+
+  found
+}
+
+test "she asks every fair riddle once and nothing else, even if she starts with little effort" (
+  seed: u64,
+) {
+  world = worlds.random_world(seed)
+  expected = Set.of(all_riddles(world).keys())
+  for effort in [1, usual_effort] {
+    asked = ask_all(world, seed, effort)
+    expect asked.size == expected.size and Set.of(asked) == expected
+  }
+}
+
+test "in a small museum, she asks the most misleading riddles first" (seed: u64) {
+  world = copy worlds.random_world(seed).first_items(5)
+  liking = all_riddles(world)
+  order = ask_all(world, seed, usual_effort).map(riddle => liking.get(riddle) else panic("unfair"))
+  expect order.reversed().is_sorted()
+}
+
+// Each clue of the first object rules out just one rival, so its riddle needs all of them.
+fn world_with_long_riddle(length: Int) -> World {
+  rivals = List.filled_by(length, i => "y".repeat(i) + "n" + "y".repeat(length - i - 1))
+  rows = ["y".repeat(length)] + rivals
+  worlds.drawn(rows.map(row => row[..]))
+}
+
+test "two misleading clues beat one that gives the answer away" {
+  asked = ask_all(worlds.drawn(["yyy", "ynn", "nyn"]), 0, usual_effort)
+  expect asked[0] == worlds.riddle_of(0, [(0, :yes), (1, :yes)])
+}
+
+test "she favors misleading riddles of up to five clues, but asks longer ones too" {
+  for length in [5, 6, 12] {
+    museum = worlds.museum_of(world_with_long_riddle(length))
+    catalog = Catalog(museum)
+    var best: Best? = none
+    for answer in 0..=length {
+      expect search_answer(edit best, catalog, Archive(), answer, usual_effort)
+    }
+
+    expect best?.riddle.clues.size == if length == 5 { 5 } else { 1 }
+    expect ask_all(world_with_long_riddle(length), 0, usual_effort)
+      .any(it => it.clues.size == length)
+  }
+}
+
+test "an object that nobody has described might be the answer to anything" {
+  expect ask_all(worlds.drawn(["yn", "ny", "??"]), 0, usual_effort).is_empty()
+}
