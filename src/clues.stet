@@ -12,10 +12,10 @@ pub Clue is Ordered
 // "has a tail" is the opposite of "has no tail", so the article is kept apart from the Trait.
 pub data WordedClue { clue: Clue, article: Text? = none }
 
-table Verb | affirmed: Str | denied: Str {
-  have     | "has"         | "has no"
-  can      | "can"         | "cannot"
-  be       | "is"          | "is not"
+table Verb | affirmed: Str | denied: Str | own_affirmed: Str | own_denied: Str {
+  have     | "has"         | "has no"    | "I have"          | "I have no"
+  can      | "can"         | "cannot"    | "I can"           | "I cannot"
+  be       | "is"          | "is not"    | "I am"            | "I am not"
 }
 
 // Returns the verb that these words begin with, whether it's affirmed, and how many words it takes.
@@ -61,4 +61,26 @@ fn WordedClue.parts(self) -> (Verb, Text) {
 pub fn WordedClue.in_third_person(self) -> Text {
   (verb, phrase) = @parts()
   "{if @clue.holds { verb.affirmed } else { verb.denied }} {phrase}"
+}
+
+// As in "I have a tail".
+fn WordedClue.in_first_person(self) -> Text {
+  (verb, phrase) = @parts()
+  "{if @clue.holds { verb.own_affirmed } else { verb.own_denied }} {phrase}"
+}
+
+// Words a riddle. What the answer is comes first, and what it isn't comes as a twist.
+pub fn recite(clues: [WordedClue]) -> Text {
+  halves = [true, false]
+    .map(holds => clues.filter(it => it.clue.holds == holds).map(it => it.in_first_person()))
+    .filter(half => not half.is_empty())
+  "{halves.map(half => list_of(half)).join(", but ")}. What am I?"
+}
+
+// As in "a, b and c".
+fn list_of(items: [Text]) -> Text {
+  require not items.is_empty()
+
+  last = items.size - 1
+  if last == 0 { items[0] } else { "{items[..last].join(", ")} and {items[last]}" }
 }

@@ -51,3 +51,14 @@ test "a clue that's printed reads back as the same clue" {
   worded = parse(words.split("{typed} fin")) else return
   expect clue_in(worded.in_third_person()) == worded.clue
 }
+
+fn recited(typed: Str) -> Text {
+  recite(typed.split(',').map(part => parse(words.split(part)) else panic("not a clue")))
+}
+
+test recited {
+  "is red"                     => "I am red. What am I?"
+  "has no legs, is not alive"  => "I have no legs and I am not alive. What am I?"
+  "cannot eat, has teeth"      => "I have teeth, but I cannot eat. What am I?"
+  "has a bed, can run, is wet" => "I have a bed, I can run and I am wet. What am I?"
+}

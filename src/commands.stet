@@ -1,10 +1,10 @@
 // The commands that write. Each edits a draft of the State, which is discarded if it's refused.
 import ./museum { Museum }
-import ./players { PlayerName }
 import ./protocol { Readings, Statement }
 import ./refusal { Refusal }
 import ./state { State }
 import ./wording
+import ./words { PlayerName }
 
 // Returns the reply.
 pub fn run(edit state: State, player: PlayerName, command: protocol.Command, now: Moment) -> Text {

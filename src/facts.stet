@@ -1,6 +1,6 @@
 // What players have said about one trait of one object, and whether that settles it.
 import server/store
-import ./players { PlayerName }
+import ./words { PlayerName }
 
 pub type Fact {
   // Whether each witness says that the trait holds. A player has one voice, however often they

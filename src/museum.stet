@@ -2,9 +2,8 @@
 import server/store
 import ./clues { Clue, Trait, WordedClue }
 import ./facts { Fact }
-import ./players { PlayerName }
 import ./refusal { Refusal }
-import ./words { ObjectName }
+import ./words { ObjectName, PlayerName }
 
 const max_objects = 1_000
 const max_objects_per_donor = 100

@@ -3,11 +3,11 @@
 import cores
 import server/listener
 import ./commands
-import ./players { PlayerName }
 import ./protocol
 import ./queries
 import ./refusal { Refusal }
 import ./state { change, database }
+import ./words { PlayerName }
 
 const max_line_size = 256
 

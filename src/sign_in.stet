@@ -4,9 +4,9 @@ import server/account
 import server/credentials
 import server/listener
 import server/rate
-import ./players { PlayerName }
 import ./refusal { Refusal }
 import ./state { change, database }
+import ./words { PlayerName }
 
 const max_line_size = 256
 const joins = rate.Rate { name: "joins", n: 200, per: 1h }

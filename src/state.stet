@@ -3,8 +3,9 @@ import server/rules
 import server/saved_state
 import server/store
 import ./museum { Museum }
-import ./players { Player, PlayerName }
+import ./players { Player }
 import ./refusal { Refusal }
+import ./words { PlayerName }
 
 const max_players = 10_000
 

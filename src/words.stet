@@ -1,6 +1,12 @@
 // The words that players type. They're kept in one spelling, so that "A  Comb" and "comb" are the
 // same object, and they can't hold anything that would disturb another player's terminal.
 
+pub type PlayerName = Text where is_player_name(it)
+
+fn is_player_name(text: Str) -> Bool {
+  1 <= text.size <= 20 and text.bytes.all(c => c is 'a'..='z' | '0'..='9' | '-')
+}
+
 pub type Phrase = Text where is_phrase(it)
 pub type ObjectName = Phrase
 
@@ -8,12 +14,12 @@ fn is_phrase(text: Str) -> Bool {
   1 <= text.size <= 40 and text.bytes.all(c => c is 'a'..='z' | '0'..='9' | '-' | '\'' | ' ')
 }
 
+const sentence_ends = ascii_set(".?!")
+
 // Splits a line into lower-case words, without the mark that ends a sentence.
 pub fn split(line: Str) -> List<Text> {
   line.trim().trim_chars(sentence_ends).lower_ascii().words().map(word => copy word)
 }
-
-const sentence_ends = ascii_set(".?!")
 
 pub fn is_article(word: Str) -> Bool { word is "a" | "an" | "the" }
 
