@@ -1,4 +1,5 @@
 // The commands that write. Each edits a draft of the State, which is discarded if it's refused.
+import ./line { SessionId }
 import ./museum { Museum }
 import ./protocol { Readings, Statement }
 import ./refusal { Refusal }
@@ -7,7 +8,13 @@ import ./wording
 import ./words { PlayerName }
 
 // Returns the reply.
-pub fn run(edit state: State, player: PlayerName, command: protocol.Command, now: Moment) -> Text {
+pub fn run(
+  edit state: State,
+  player: PlayerName,
+  session: SessionId,
+  command: protocol.Command,
+  now: Moment,
+) -> Text {
   match command {
     :add(object) => {
       state.museum.add(object, player, now)
@@ -27,6 +34,14 @@ pub fn run(edit state: State, player: PlayerName, command: protocol.Command, now
       fact = state.museum.retract(statement.object, statement.said.clue, player)
       if fact.voices.is_empty() { return "Retracted." }
       "Retracted. {wording.fact(statement.object, statement.said.clue.about, fact)}"
+    }
+    :wait => {
+      state.line.join(player, session)
+      "You are number {state.line.size()} in line."
+    }
+    :leave => {
+      state.line.leave(player)
+      "You step out of the line."
     }
   }
 }

@@ -1,6 +1,6 @@
 // These tests run the real main on a simulated network, disk and clock.
 import tasks
-import server/scenarios { power_loss, start, wait, write_bytes }
+import server/scenarios { close, power_loss, start, wait, write_bytes }
 
 with scenarios
 
@@ -188,5 +188,34 @@ test "the notebook lists two objects until a confirmed fact sets them apart" {
 
     _ = say("bo", "vouch comb has no tail")
     expect say("ann", "notebook").starts_with("Her notebook is empty")
+  })
+}
+
+// ## The gate
+
+fn log_in(connection: Str, name: Str) -> Text { arrive(connection, "login {name} {password}") }
+
+test "a place in line lasts as long as the connection that took it" {
+  with_server(() => {
+    join("ann")
+    join("bo")
+    _ = log_in("ann again", "ann")
+    expect say("ann", "wait").starts_with("You are number 1 in line.")
+    expect say("ann again", "wait") == "! You're already in line."
+
+    close("ann again")
+    wait(1s)
+    expect say("bo", "wait").starts_with("You are number 2 in line.")
+    expect say("bo", "leave") == "You step out of the line."
+    expect say("bo", "leave") == "! You aren't in line."
+
+    close("ann")
+    wait(1s)
+    expect say("bo", "wait").starts_with("You are number 1 in line.")
+
+    power_loss()
+    start([])
+    _ = log_in("bo again", "bo")
+    expect say("bo again", "wait").starts_with("You are number 1 in line.")
   })
 }

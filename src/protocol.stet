@@ -8,7 +8,13 @@ pub type Request = query(Query) | command(Command) | nothing | quit
 // A query only reads.
 pub type Query = help | museum | look(ObjectName) | notebook(page: Int)
 
-pub type Command = add(ObjectName) | remove(ObjectName) | vouch(Readings) | retract(Readings)
+pub type Command =
+  | add(ObjectName)
+  | remove(ObjectName)
+  | vouch(Readings)
+  | retract(Readings)
+  | wait
+  | leave
 
 pub data Statement { object: ObjectName, said: WordedClue }
 
@@ -17,6 +23,8 @@ pub data Statement { object: ObjectName, said: WordedClue }
 pub type Readings = List<Statement>
 
 pub const help = """
+  wait                    get in line at the gate
+  leave                   step out of the line
   museum                  list the objects
   add OBJECT              give the museum an object, as in: add comb
   remove OBJECT           clear out an object that has no confirmed facts
@@ -25,7 +33,7 @@ pub const help = """
                           a FACT begins: has, has no, can, cannot, is, is not
   retract OBJECT FACT     take back what you vouched for
   notebook [PAGE]         see which objects she cannot tell apart
-  quit                    leave
+  quit                    disconnect
   """
 
 pub fn parse(line: [u8]) -> Request {
@@ -42,6 +50,8 @@ pub fn parse(line: [u8]) -> Request {
     "retract" => :command(:retract(parse_statement(rest)))
     "notebook" if rest.is_empty() => :query(:notebook(1))
     "notebook" => :query(:notebook(rest.join(" ").to_int() else fail Refusal.no_such_page))
+    "wait" if rest.is_empty() => :command(:wait)
+    "leave" if rest.is_empty() => :command(:leave)
     "quit" if rest.is_empty() => :quit
     else => fail Refusal.unknown_command
   }

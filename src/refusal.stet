@@ -19,4 +19,6 @@ pub table Refusal    | message: Str {
   object_described   | "An object stays while it has a confirmed fact."
   object_too_new     | "Only its donor may remove an object in its first ten minutes."
   no_such_page       | "Her notebook has no such page."
+  already_waiting    | "You're already in line."
+  not_waiting        | "You aren't in line."
 }

@@ -2,6 +2,7 @@
 import server/rules
 import server/saved_state
 import server/store
+import ./line { Line }
 import ./museum { Museum }
 import ./players { Player }
 import ./refusal { Refusal }
@@ -12,6 +13,7 @@ const max_players = 10_000
 pub type State {
   pub readonly players: store.Table<PlayerName, Player> = store.Table(max_rows: max_players),
   pub museum: Museum = Museum(),
+  pub line: Line = Line(),
 }
 
 pub State is store.Tables

@@ -1,0 +1,56 @@
+// The travelers who are waiting at the gate. It isn't saved, since a restart disconnects them all.
+import server/store
+import ./refusal { Refusal }
+import ./words { PlayerName }
+
+// Tells one of a player's connections from another.
+pub type SessionId = distinct u64
+
+data Place { ticket: Int, session: SessionId }
+data Order { ticket: store.Index<Int> }
+
+Order is store.Indexes<PlayerName, Place> {
+  fn add_keys(edit self, _player: PlayerName, place: Place) { @ticket.add_unique(place.ticket) }
+}
+
+pub type Line { places: store.Table<PlayerName, Place, store.Unsaved, Order> = store.Table() }
+
+pub Line is store.Tables
+
+pub fn Line.new() -> Line { Line {} }
+
+pub fn Line.size(self) -> Size { @places.size() }
+
+pub fn Line.first(self) -> PlayerName? { @places.all_by(it => it.ticket).limit(1).keys().first() }
+
+fn Line.last_place(self) -> Place? {
+  @places.all_by(it => it.ticket).reversed().limit(1).values().first()
+}
+
+pub fn Line.join(edit self, player: PlayerName, session: SessionId) {
+  if @places.has(player) { fail Refusal.already_waiting }
+  @places.insert(player, Place { ticket: (@last_place()?.ticket else 0) + 1, session })
+}
+
+pub fn Line.leave(edit self, player: PlayerName) {
+  if not @places.has(player) { fail Refusal.not_waiting }
+  @places.remove(player)
+}
+
+// A place is given up only with the connection that took it.
+pub fn Line.end_session(edit self, player: PlayerName, session: SessionId) {
+  if @places.get(player)?.session == session { @places.remove(player) }
+}
+
+test "the line is in order of arrival" {
+  var line = Line()
+  for player in ["cy", "ann", "bo"] { line.join(player, SessionId(0)) }
+  line.leave("cy")
+  line.join("cy", SessionId(0))
+  for player in ["ann", "bo", "cy"] {
+    expect line.first() == player
+    line.leave(player)
+  }
+
+  expect line.first() is none
+}
