@@ -36,6 +36,7 @@ pub fn run(
       "Retracted. {wording.fact(statement.object, statement.said.clue.about, fact)}"
     }
     :wait => {
+      state.player(player).check_may_wait()
       state.line.join(player, session)
       "You are number {state.line.size()} in line."
     }

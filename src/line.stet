@@ -6,7 +6,7 @@ import ./words { PlayerName }
 // Tells one of a player's connections from another.
 pub type SessionId = distinct u64
 
-data Place { ticket: Int, session: SessionId }
+data Place { ticket: Int, session: SessionId, is_stalled: Bool = false }
 data Order { ticket: store.Index<Int> }
 
 Order is store.Indexes<PlayerName, Place> {
@@ -40,6 +40,18 @@ pub fn Line.leave(edit self, player: PlayerName) {
 // A place is given up only with the connection that took it.
 pub fn Line.end_session(edit self, player: PlayerName, session: SessionId) {
   if @places.get(player)?.session == session { @places.remove(player) }
+}
+
+// Whether the player has been told that the sphinx ran out of riddles while they waited.
+pub fn Line.is_stalled(self, player: PlayerName) -> Bool { @places.get(player)?.is_stalled == true }
+
+// Whether anyone has joined the line since the last `announce_stall`.
+pub fn Line.awaits_word(self) -> Bool { @last_place()?.is_stalled == false }
+
+pub fn Line.announce_stall(edit self) {
+  for (player, place) in @places.all().to_list() {
+    if not place.is_stalled { @places.put(player, Place { ..place, is_stalled: true }) }
+  }
 }
 
 test "the line is in order of arrival" {

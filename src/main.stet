@@ -8,6 +8,7 @@ import tasks
 import server/account
 import server/listener
 import server/saved_state
+import ./sphinx
 import ./state { database }
 import ./talk
 
@@ -24,6 +25,7 @@ fn run_listener(address: net.Address) {
     port => Console.line("listening on {address.line_with_port(port)}"),
     connection => talk.handle_connection(edit connection),
     talk.send_goodbye,
+    background: sphinx.keep_the_gate,
   )
   if not has_listened { tasks.quit(1) }
 }

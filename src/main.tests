@@ -201,6 +201,7 @@ test "a place in line lasts as long as the connection that took it" {
     join("bo")
     _ = log_in("ann again", "ann")
     expect say("ann", "wait").starts_with("You are number 1 in line.")
+    expect hear("ann again") == needs_material
     expect say("ann again", "wait") == "! You're already in line."
 
     close("ann again")
@@ -217,5 +218,73 @@ test "a place in line lasts as long as the connection that took it" {
     start([])
     _ = log_in("bo again", "bo")
     expect say("bo again", "wait").starts_with("You are number 1 in line.")
+  })
+}
+
+const comb_riddle = "I have teeth, but I cannot eat. What am I?"
+
+const needs_material =
+  "* The sphinx needs material. You keep your place. To help her, type: notebook"
+
+// Ann and Bo stock a museum that has three riddles, of which the comb's is the best.
+fn stock_museum() {
+  join("ann")
+  join("bo")
+  for object in ["comb", "dog", "spoon"] { _ = say("ann", "add {object}") }
+  confirm(["comb has teeth", "comb cannot eat", "dog has teeth", "dog can eat"])
+  confirm(["spoon has no teeth", "spoon cannot eat"])
+}
+
+// Gets in line, and returns what the sphinx says.
+fn approach(connection: Str) -> Text {
+  (place, news) = say(connection, "wait").cut('\n')
+  expect place.starts_with("You are number")
+  news else ""
+}
+
+test "a riddle is kept for its traveler through a power failure" {
+  with_server(() => {
+    stock_museum()
+    expect say("ann", "riddle").starts_with("! You have no riddle.")
+    expect approach("ann") == "* Riddle 1: {comb_riddle}"
+    expect say("ann", "wait").starts_with("! You already have a riddle.")
+
+    power_loss()
+    start([])
+    expect log_in("ann again", "ann").ends_with("\n* Riddle 1: {comb_riddle}")
+    expect say("ann again", "riddle") == "Riddle 1: {comb_riddle}"
+  })
+}
+
+test "a stumped sphinx says so once, and serves the line in order when she has material" {
+  with_server(() => {
+    stock_museum()
+    _ = say("ann", "add saw")
+    for name in ["zed", "cy"] {
+      join(name)
+      expect approach(name) == needs_material
+    }
+
+    confirm(["saw has teeth"])  // It could still be a comb or a dog.
+    expect hear("zed") == "* Riddle 1: I have no teeth. What am I?"
+    expect hear("cy") == ""
+
+    confirm(["saw cannot eat"])
+    expect hear("cy") == "* Riddle 2: I can eat. What am I?"
+  })
+}
+
+test "travelers who arrive at once get different riddles" {
+  with_server(() => {
+    stock_museum()
+    for name in ["cy", "di"] { join(name) }
+    heard = simulate(
+      only: [],
+      () => tasks.map(["ann", "bo", "cy", "di"], name => approach(name) + hear(name)),
+    )
+    expect heard.has(needs_material)
+    for riddle in [comb_riddle, "I can eat. What am I?", "I have no teeth. What am I?"] {
+      expect heard.count(text => text.ends_with(riddle)) == 1
+    }
   })
 }

@@ -16,6 +16,7 @@ pub data Exhibit { donor: PlayerName, added_at: Moment }
 pub type Museum {
   pub readonly objects: store.Table<ObjectName, Exhibit> = store.Table(max_rows: max_objects),
   pub readonly facts: store.Table<(ObjectName, Trait), Fact> = store.Table(),
+  pub readonly revision: Int = 0,  // goes up when an object or a confirmed fact comes or goes
 }
 
 pub Museum is store.Tables
@@ -33,6 +34,7 @@ pub fn Museum.add(edit self, name: ObjectName, donor: PlayerName, now: Moment) {
   donated = @objects.all().values().count(exhibit => exhibit.donor == donor)
   if donated >= max_objects_per_donor { fail Refusal.too_many_donations }
   @objects.insert(name, Exhibit { donor, added_at: now })
+  @revision += 1
 }
 
 // An object that nobody describes might fit any riddle, so a typo or a prank would silence the
@@ -48,6 +50,7 @@ pub fn Museum.remove(edit self, name: ObjectName, player: PlayerName, now: Momen
   for (about, _) in label { @facts.remove((name, about)) }
 
   @objects.remove(name)
+  @revision += 1
 }
 
 // ## Facts
@@ -87,16 +90,24 @@ pub fn Museum.vouch(edit self, object: ObjectName, said: WordedClue, witness: Pl
   }
 
   fact.vouch(witness, said.clue.holds, said.article)
-  @facts.put((object, said.clue.about), fact)
+  @save_fact(object, said.clue.about, fact)
   fact
 }
 
 // Takes back what the witness said. Returns the fact.
 pub fn Museum.retract(edit self, object: ObjectName, said: Clue, witness: PlayerName) -> Fact {
-  key = (object, said.about)
-  var fact = @facts.get(key) else fail Refusal.not_vouched
+  var fact = @facts.get((object, said.about)) else fail Refusal.not_vouched
   if fact.voices.get(witness) != some(said.holds) { fail Refusal.not_vouched }
   fact.retract(witness)
-  if fact.voices.is_empty() { @facts.remove(key) } else { @facts.put(key, fact) }
+  @save_fact(object, said.about, fact)
   fact
+}
+
+fn Museum.save_fact(edit self, object: ObjectName, about: Trait, fact: Fact) {
+  if fact.verdict() != @verdict(object, about) { @revision += 1 }
+  if fact.voices.is_empty() {
+    @facts.remove((object, about))
+  } else {
+    @facts.put((object, about), fact)
+  }
 }

@@ -6,7 +6,7 @@ import ./words { ObjectName }
 pub type Request = query(Query) | command(Command) | nothing | quit
 
 // A query only reads.
-pub type Query = help | museum | look(ObjectName) | notebook(page: Int)
+pub type Query = help | riddle | museum | look(ObjectName) | notebook(page: Int)
 
 pub type Command =
   | add(ObjectName)
@@ -23,8 +23,9 @@ pub data Statement { object: ObjectName, said: WordedClue }
 pub type Readings = List<Statement>
 
 pub const help = """
-  wait                    get in line at the gate
+  wait                    get in line for a riddle
   leave                   step out of the line
+  riddle                  hear your riddle again
   museum                  list the objects
   add OBJECT              give the museum an object, as in: add comb
   remove OBJECT           clear out an object that has no confirmed facts
@@ -52,6 +53,7 @@ pub fn parse(line: [u8]) -> Request {
     "notebook" => :query(:notebook(rest.join(" ").to_int() else fail Refusal.no_such_page))
     "wait" if rest.is_empty() => :command(:wait)
     "leave" if rest.is_empty() => :command(:leave)
+    "riddle" if rest.is_empty() => :query(:riddle)
     "quit" if rest.is_empty() => :quit
     else => fail Refusal.unknown_command
   }

@@ -5,12 +5,13 @@ import ./protocol
 import ./refusal { Refusal }
 import ./state { State }
 import ./wording
-import ./words { ObjectName }
+import ./words { ObjectName, PlayerName }
 
 // Returns the reply.
-pub fn run(state: State, query: protocol.Query) -> Text {
+pub fn run(state: State, player: PlayerName, query: protocol.Query) -> Text {
   match query {
     :help => protocol.help
+    :riddle => (state.player(player).trial else fail Refusal.no_riddle).text()
     :museum => list_objects(state.museum)
     :look(object) => look(state.museum, object)
     :notebook(page) => notebook.show(state.museum, page)

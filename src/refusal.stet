@@ -21,4 +21,6 @@ pub table Refusal    | message: Str {
   no_such_page       | "Her notebook has no such page."
   already_waiting    | "You're already in line."
   not_waiting        | "You aren't in line."
+  riddle_unanswered  | "You already have a riddle. To hear it again, type: riddle"
+  no_riddle          | "You have no riddle. To get one, type: wait"
 }

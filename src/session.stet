@@ -4,6 +4,7 @@ import cores
 import server/listener
 import ./commands
 import ./line { SessionId }
+import ./news { News }
 import ./protocol
 import ./queries
 import ./refusal { Refusal }
@@ -25,16 +26,16 @@ pub fn run(edit connection: listener.Connection, player: PlayerName) {
   session = Session { player, id: SessionId(Random.bytes(8).le64(0) else panic("it has 8 bytes")) }
   connection.send("Welcome, {player}. To see what you can do, type: help\n")
   connection.idle_timeout = forever  // A player may only listen. TCP keepalive drops a dead one.
+  var seen = News {}
   loop {
-    connection.mark_idle()
-    typed = connection.read_line(max_line_size) catch :too_long {
+    typed = next_line(edit connection, player, edit seen) catch listener.EndReason(:too_long) {
       connection.skip_line()
       connection.send("! That line is too long.\n")
       continue
     }
 
     reply = match protocol.parse(typed) {
-      :query(query) => run_query(query)
+      :query(query) => run_query(player, query)
       :command(command) =>
         change((state, now) => commands.run(edit state, player, session.id, command, now))
       :nothing => continue
@@ -47,8 +48,29 @@ pub fn run(edit connection: listener.Connection, player: PlayerName) {
   }
 }
 
-// The notebook of a large museum takes a while, so other players are served meanwhile.
-fn run_query(query: protocol.Query) -> Text {
+// Sends the player their news until they send a line.
+fn next_line(
+  edit connection: listener.Connection,
+  player: PlayerName,
+  edit seen: News,
+) -> List<u8> {
+  loop {
+    send_news(edit connection, player, edit seen)
+    connection.mark_idle()
+    watch = database.watch(state => news.latest(state, player) != seen)
+    return connection.read_line_or(max_line_size, watch.key, () => watch.is_due()) else continue
+  }
+}
+
+fn send_news(edit connection: listener.Connection, player: PlayerName, edit seen: News) {
   state = database.state()
-  cores.compute(() => queries.run(state, query)) else fail listener.EndReason.aborted
+  text = news.report(state, player, seen)
+  seen = news.latest(state, player)
+  connection.send(text)
+}
+
+// The notebook of a large museum takes a while, so other players are served meanwhile.
+fn run_query(player: PlayerName, query: protocol.Query) -> Text {
+  state = database.state()
+  cores.compute(() => queries.run(state, player, query)) else fail listener.EndReason.aborted
 }

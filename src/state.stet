@@ -2,10 +2,13 @@
 import server/rules
 import server/saved_state
 import server/store
+import ./archive { Archive }
+import ./clues
 import ./line { Line }
 import ./museum { Museum }
-import ./players { Player }
+import ./players { Player, Trial }
 import ./refusal { Refusal }
+import ./riddles { Riddle }
 import ./words { PlayerName }
 
 const max_players = 10_000
@@ -14,6 +17,7 @@ pub type State {
   pub readonly players: store.Table<PlayerName, Player> = store.Table(max_rows: max_players),
   pub museum: Museum = Museum(),
   pub line: Line = Line(),
+  pub readonly archive: Archive = Archive(),
 }
 
 pub State is store.Tables
@@ -36,4 +40,28 @@ pub fn State.add_player(edit self, name: PlayerName, password_hash: Str) {
   if @players.has(name) { fail Refusal.name_taken }
   if @players.size() >= max_players { fail Refusal.too_many_players }
   @players.insert(name, Player(password_hash))
+}
+
+pub fn State.player(self, name: PlayerName) -> Player {
+  @players.get(name) else panic("a player who has signed in is never removed")
+}
+
+// Asks the first traveler in line this riddle. Returns false, and changes nothing, if nobody is
+// waiting, or if the riddle has been asked or isn't fair in the museum as it is now.
+pub fn State.ask(edit self, riddle: Riddle) -> Bool {
+  claim if result {
+    riddles.meets_the_rules(old @museum, riddle)
+      and not (old @archive).has(riddle)
+      and @archive.has(riddle)
+  }
+
+  name = @line.first() else return false
+  if not @archive.record(@museum, riddle) { return false }
+
+  recital = clues.recite(riddle.clues.map(clue => @museum.word(riddle.answer, clue)))
+  var player = @player(name)
+  player.begin_trial(Trial { number: @archive.asked.size(), riddle, recital })
+  @players.put(name, player)
+  @line.leave(name) catch _ { panic("the first traveler is in line") }
+  true
 }
