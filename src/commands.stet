@@ -1,11 +1,13 @@
 // The commands that write. Each edits a draft of the State, which is discarded if it's refused.
+import ./clues { Clue }
 import ./line { SessionId }
 import ./museum { Museum }
 import ./protocol { Readings, Statement }
 import ./refusal { Refusal }
+import ./riddles { Riddle }
 import ./state { State }
 import ./wording
-import ./words { PlayerName }
+import ./words { ObjectName, PlayerName }
 
 // Returns the reply.
 pub fn run(
@@ -36,7 +38,7 @@ pub fn run(
       "Retracted. {wording.fact(statement.object, statement.said.clue.about, fact)}"
     }
     :wait => {
-      state.player(player).check_may_wait()
+      state.player(player).check_may_wait(now)
       state.line.join(player, session)
       "You are number {state.line.size()} in line."
     }
@@ -44,8 +46,34 @@ pub fn run(
       state.line.leave(player)
       "You step out of the line."
     }
+    :answer(object) => answer(edit state, player, object, now)
+    :give_up => {
+      riddle = state.player(player).open_trial().riddle
+      state.give_up(player, now)
+      dismissal(riddle)
+    }
   }
 }
+
+fn answer(edit state: State, player: PlayerName, object: ObjectName, now: Moment) -> Text {
+  riddle = state.player(player).open_trial().riddle
+  match state.guess(player, object, now) {
+    :passed => {
+      passages = state.player(player).passages.with_noun("passage", "passages")
+      "Yes, {object}. The gate swings open, and you enter the city. You have earned {passages}."
+    }
+    :try_again => "{rebuttal(state.museum, riddle, object)} You have one more guess."
+    :turned_away => "{rebuttal(state.museum, riddle, object)} {dismissal(riddle)}"
+  }
+}
+
+fn rebuttal(museum: Museum, riddle: Riddle, object: ObjectName) -> Text {
+  clue = riddles.objections(museum, riddle, object).first()
+    else return "No, not by what she knew when she asked."
+  "No: {object} {museum.word(object, Clue { ..clue, holds: not clue.holds }).in_third_person()}."
+}
+
+fn dismissal(riddle: Riddle) -> Text { "The answer was {riddle.answer}. She turns you away." }
 
 // The reading with the longest name that's in the museum.
 fn intended(museum: Museum, readings: Readings) -> Statement {

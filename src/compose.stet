@@ -90,7 +90,10 @@ fn Search.finish(edit self, edit best: Best?, draft: Draft, candidates: [Candida
     @steps_left -= length + untried.size
     untried.retain(it => it != option)  // This branch lists every riddle that has the option.
     next = draft.adding(@catalog, option) else continue
-    if beats(rank(length, next.weakest_lure), best) { @finish(edit best, next, untried) }
+    if not beats(rank(length, next.weakest_lure), best) { continue }
+
+    // allow(may-not-terminate): each level uses up one of the answer's facts, which are limited.
+    @finish(edit best, next, untried)
   }
 }
 

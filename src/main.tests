@@ -288,3 +288,71 @@ test "travelers who arrive at once get different riddles" {
     }
   })
 }
+
+// ## Answers
+
+const comb_is_right =
+  "Yes, comb. The gate swings open, and you enter the city. You have earned 1 passage."
+
+test "the right answer earns one passage, even at the second guess" {
+  with_server(() => {
+    stock_museum()
+    _ = approach("ann")
+    expect say("bo", "answer comb").starts_with("! You have no riddle.")
+    expect say("ann", "answer cmob").starts_with("! That wasn't in the museum")
+    expect say("ann", "answer dog") == "No: dog can eat. You have one more guess."
+    expect say("ann", "answer A comb!") == comb_is_right
+    expect say("ann", "answer comb").starts_with("! You have no riddle.")
+    expect approach("ann").starts_with("* Riddle 2:")
+  })
+}
+
+test "a traveler who fails is turned away for half a minute, and the riddle is spent" {
+  with_server(() => {
+    stock_museum()
+    _ = approach("ann")
+    if each(true, false) {
+      expect say("ann", "give up") == "The answer was comb. She turns you away."
+    } else {
+      _ = say("ann", "answer dog")
+      expect say("ann", "answer spoon")
+        == "No: spoon has no teeth. The answer was comb. She turns you away."
+    }
+
+    for line in ["answer comb", "give up"] {
+      expect say("ann", line).starts_with("! You have no riddle.")
+    }
+
+    wait(28s)
+    expect say("ann", "wait").starts_with("! She turned you away.")
+    wait(2s)
+    next = approach("ann")
+    expect next.starts_with("* Riddle 2:") and not next.ends_with(comb_riddle)
+  })
+}
+
+test "a riddle is judged by the museum as it stood when asked" {
+  with_server(() => {
+    stock_museum()
+    _ = approach("ann")
+    _ = say("bo", "add saw")
+    confirm(["saw has teeth", "saw cannot eat", "dog cannot eat"])
+    for statement in ["comb has teeth", "comb cannot eat"] { _ = say("bo", "retract {statement}") }
+
+    expect say("ann", "remove comb") == "Removed comb."
+    expect say("ann", "answer saw").starts_with("! That wasn't in the museum")
+    expect say("ann", "answer dog").starts_with("No, not by what she knew when she asked.")
+    expect say("ann", "answer comb") == comb_is_right
+  })
+}
+
+test "answering on two connections at once earns one passage" {
+  with_server(() => {
+    stock_museum()
+    _ = approach("ann")
+    _ = log_in("ann again", "ann")
+    replies =
+      simulate(only: [], () => tasks.map(["ann", "ann again"], on => say(on, "answer comb")))
+    expect replies.sorted() == ["! You have no riddle. To get one, type: wait", comb_is_right]
+  })
+}

@@ -11,7 +11,7 @@ const max_facts_per_object = 300
 const max_facts_per_object_and_witness = 100
 const time_to_describe = 10m
 
-pub data Exhibit { donor: PlayerName, added_at: Moment }
+pub data Exhibit { donor: PlayerName, added_at: Moment, first_revision: Int }
 
 pub type Museum {
   pub readonly objects: store.Table<ObjectName, Exhibit> = store.Table(max_rows: max_objects),
@@ -33,8 +33,13 @@ pub fn Museum.add(edit self, name: ObjectName, donor: PlayerName, now: Moment) {
   if @objects.size() >= max_objects { fail Refusal.museum_full }
   donated = @objects.all().values().count(exhibit => exhibit.donor == donor)
   if donated >= max_objects_per_donor { fail Refusal.too_many_donations }
-  @objects.insert(name, Exhibit { donor, added_at: now })
   @revision += 1
+  @objects.insert(name, Exhibit { donor, added_at: now, first_revision: @revision })
+}
+
+// Whether the object has been here ever since that revision.
+pub fn Museum.has_kept(self, name: ObjectName, since: Int) -> Bool {
+  @objects.get(name) is some(exhibit) and exhibit.first_revision <= since
 }
 
 // An object that nobody describes might fit any riddle, so a typo or a prank would silence the

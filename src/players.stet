@@ -2,24 +2,81 @@
 import server/store
 import ./refusal { Refusal }
 import ./riddles { Riddle }
+import ./words { ObjectName }
+
+// Without a pause, one player could use up all her riddles in a moment by giving up on each.
+const time_turned_away = 30s
 
 // A riddle that has been asked of one traveler. It's theirs until it ends, even if they disconnect.
-pub data Trial { number: Int, riddle: Riddle, recital: Text }
+pub data Trial {
+  number: Int,
+  riddle: Riddle,
+  recital: Text,
+  museum_revision: Int,
+  is_last_guess: Bool = false,
+}
+
+pub type Judgment = passed | try_again | turned_away
 
 pub fn Trial.text(self) -> Text { "Riddle {@number}: {@recital}" }
 
-pub type Player { pub readonly password_hash: Text, pub readonly trial: Trial? = none }
+pub type Player {
+  pub readonly password_hash: Text,
+  pub readonly trial: Trial? = none,
+  pub readonly passages: Size = 0,
+  turned_away_at: Moment? = none,
+}
 
 pub Player is store.Row
 
 pub fn Player.new(password_hash: Str) -> Player { Player { password_hash } }
 
-pub fn Player.check_may_wait(self) {
+pub fn Player.open_trial(self) -> Trial { @trial else fail Refusal.no_riddle }
+
+pub fn Player.check_may_wait(self, now: Moment) {
   if @trial is not none { fail Refusal.riddle_unanswered }
+  if @turned_away_at is some(then) and now < then + time_turned_away { fail Refusal.turned_away }
 }
 
 pub fn Player.begin_trial(edit self, trial: Trial) {
   require @trial is none
 
   @trial = trial
+}
+
+pub fn Player.guess(edit self, object: ObjectName, now: Moment) -> Judgment {
+  claim succeeds == (old @trial is not none)
+
+  // The answer earns one passage, and nothing else earns any.
+  spec is_right = old @trial is some(asked) and asked.riddle.answer == object
+  claim @passages == old @passages + if is_right { 1 } else { 0 }
+  claim if succeeds { (result is :passed) == is_right }
+
+  // A riddle can't be solved twice, and it ends at the second wrong guess.
+  spec has_another_guess = not is_right and old @trial is some(held) and not held.is_last_guess
+  claim if has_another_guess {
+    old @trial is some(was) and @trial == some(Trial { ..was, is_last_guess: true })
+  } else {
+    @trial is none
+  }
+
+  edit trial = @trial else fail Refusal.no_riddle
+  if object == trial.riddle.answer {
+    @trial = none
+    @passages += 1
+    return :passed
+  }
+
+  if trial.is_last_guess {
+    @give_up(now)
+    return :turned_away
+  }
+
+  trial.is_last_guess = true
+  :try_again
+}
+
+pub fn Player.give_up(edit self, now: Moment) {
+  @trial = none
+  @turned_away_at = now
 }

@@ -15,6 +15,8 @@ pub type Command =
   | retract(Readings)
   | wait
   | leave
+  | answer(ObjectName)
+  | give_up
 
 pub data Statement { object: ObjectName, said: WordedClue }
 
@@ -26,6 +28,8 @@ pub const help = """
   wait                    get in line for a riddle
   leave                   step out of the line
   riddle                  hear your riddle again
+  answer OBJECT           name the answer; you have two guesses
+  give up                 hear the answer, and be turned away
   museum                  list the objects
   add OBJECT              give the museum an object, as in: add comb
   remove OBJECT           clear out an object that has no confirmed facts
@@ -54,6 +58,8 @@ pub fn parse(line: [u8]) -> Request {
     "wait" if rest.is_empty() => :command(:wait)
     "leave" if rest.is_empty() => :command(:leave)
     "riddle" if rest.is_empty() => :query(:riddle)
+    "answer" => :command(:answer(parse_object(rest)))
+    "give" if rest is ["up"] => :command(:give_up)
     "quit" if rest.is_empty() => :quit
     else => fail Refusal.unknown_command
   }

@@ -11,7 +11,7 @@ import ./words { ObjectName, PlayerName }
 pub fn run(state: State, player: PlayerName, query: protocol.Query) -> Text {
   match query {
     :help => protocol.help
-    :riddle => (state.player(player).trial else fail Refusal.no_riddle).text()
+    :riddle => state.player(player).open_trial().text()
     :museum => list_objects(state.museum)
     :look(object) => look(state.museum, object)
     :notebook(page) => notebook.show(state.museum, page)

@@ -23,4 +23,6 @@ pub table Refusal    | message: Str {
   not_waiting        | "You aren't in line."
   riddle_unanswered  | "You already have a riddle. To hear it again, type: riddle"
   no_riddle          | "You have no riddle. To get one, type: wait"
+  turned_away        | "She turned you away. You may get in line again 30 seconds after that."
+  not_a_choice       | "That wasn't in the museum when she asked, so it doesn't count. Type: museum"
 }

@@ -6,10 +6,10 @@ import ./archive { Archive }
 import ./clues
 import ./line { Line }
 import ./museum { Museum }
-import ./players { Player, Trial }
+import ./players { Judgment, Player, Trial }
 import ./refusal { Refusal }
 import ./riddles { Riddle }
-import ./words { PlayerName }
+import ./words { ObjectName, PlayerName }
 
 const max_players = 10_000
 
@@ -60,8 +60,34 @@ pub fn State.ask(edit self, riddle: Riddle) -> Bool {
 
   recital = clues.recite(riddle.clues.map(clue => @museum.word(riddle.answer, clue)))
   var player = @player(name)
-  player.begin_trial(Trial { number: @archive.asked.size(), riddle, recital })
+  player.begin_trial(Trial {
+    number: @archive.asked.size(),
+    riddle,
+    recital,
+    museum_revision: @museum.revision,
+  })
+
   @players.put(name, player)
   @line.leave(name) catch _ { panic("the first traveler is in line") }
   true
+}
+
+// A guess is judged by the museum as it stood when the riddle was asked. A typo or a newer object
+// is refused, and doesn't use up a guess.
+pub fn State.guess(edit self, name: PlayerName, object: ObjectName, now: Moment) -> Judgment {
+  var player = @player(name)
+  trial = player.open_trial()
+  if object != trial.riddle.answer and not @museum.has_kept(object, trial.museum_revision) {
+    fail Refusal.not_a_choice
+  }
+
+  judgment = player.guess(object, now)
+  @players.put(name, player)
+  judgment
+}
+
+pub fn State.give_up(edit self, name: PlayerName, now: Moment) {
+  var player = @player(name)
+  player.give_up(now)
+  @players.put(name, player)
 }
