@@ -226,13 +226,17 @@ const comb_riddle = "I have teeth, but I cannot eat. What am I?"
 const needs_material =
   "* The sphinx needs material. You keep your place. To help her, type: notebook"
 
-// Ann and Bo stock a museum that has three riddles, of which the comb's is the best.
+// Ann and Bo stock a museum that has three riddles, of which the comb's is the best. Tia is
+// a traveler.
 fn stock_museum() {
-  join("ann")
-  join("bo")
+  for name in ["ann", "bo", "tia"] { join(name) }
   for object in ["comb", "dog", "spoon"] { _ = say("ann", "add {object}") }
   confirm(["comb has teeth", "comb cannot eat", "dog has teeth", "dog can eat"])
   confirm(["spoon has no teeth", "spoon cannot eat"])
+}
+
+fn credit_news(credit: Int) -> Text {
+  "* She has put your material in a riddle. Your credit is {credit}."
 }
 
 // Gets in line, and returns what the sphinx says.
@@ -245,14 +249,14 @@ fn approach(connection: Str) -> Text {
 test "a riddle is kept for its traveler through a power failure" {
   with_server(() => {
     stock_museum()
-    expect say("ann", "riddle").starts_with("! You have no riddle.")
-    expect approach("ann") == "* Riddle 1: {comb_riddle}"
-    expect say("ann", "wait").starts_with("! You already have a riddle.")
+    expect say("tia", "riddle").starts_with("! You have no riddle.")
+    expect approach("tia") == "* Riddle 1: {comb_riddle}"
+    expect say("tia", "wait").starts_with("! You already have a riddle.")
 
     power_loss()
     start([])
-    expect log_in("ann again", "ann").ends_with("\n* Riddle 1: {comb_riddle}")
-    expect say("ann again", "riddle") == "Riddle 1: {comb_riddle}"
+    expect log_in("tia again", "tia").ends_with("\n* Riddle 1: {comb_riddle}")
+    expect say("tia again", "riddle") == "Riddle 1: {comb_riddle}"
   })
 }
 
@@ -268,6 +272,7 @@ test "a stumped sphinx says so once, and serves the line in order when she has m
     confirm(["saw has teeth"])  // It could still be a comb or a dog.
     expect hear("zed") == "* Riddle 1: I have no teeth. What am I?"
     expect hear("cy") == ""
+    expect hear("ann") == credit_news(1)
 
     confirm(["saw cannot eat"])
     expect hear("cy") == "* Riddle 2: I can eat. What am I?"
@@ -277,10 +282,10 @@ test "a stumped sphinx says so once, and serves the line in order when she has m
 test "travelers who arrive at once get different riddles" {
   with_server(() => {
     stock_museum()
-    for name in ["cy", "di"] { join(name) }
+    for name in ["cy", "di", "ed"] { join(name) }
     heard = simulate(
       only: [],
-      () => tasks.map(["ann", "bo", "cy", "di"], name => approach(name) + hear(name)),
+      () => tasks.map(["tia", "cy", "di", "ed"], name => approach(name) + hear(name)),
     )
     expect heard.has(needs_material)
     for riddle in [comb_riddle, "I can eat. What am I?", "I have no teeth. What am I?"] {
@@ -297,36 +302,36 @@ const comb_is_right =
 test "the right answer earns one passage, even at the second guess" {
   with_server(() => {
     stock_museum()
-    _ = approach("ann")
-    expect say("bo", "answer comb").starts_with("! You have no riddle.")
-    expect say("ann", "answer cmob").starts_with("! That wasn't in the museum")
-    expect say("ann", "answer dog") == "No: dog can eat. You have one more guess."
-    expect say("ann", "answer A comb!") == comb_is_right
-    expect say("ann", "answer comb").starts_with("! You have no riddle.")
-    expect approach("ann").starts_with("* Riddle 2:")
+    expect say("tia", "answer comb").starts_with("! You have no riddle.")
+    _ = approach("tia")
+    expect say("tia", "answer cmob").starts_with("! That wasn't in the museum")
+    expect say("tia", "answer dog") == "No: dog can eat. You have one more guess."
+    expect say("tia", "answer A comb!") == comb_is_right
+    expect say("tia", "answer comb").starts_with("! You have no riddle.")
+    expect approach("tia").starts_with("* Riddle 2:")
   })
 }
 
 test "a traveler who fails is turned away for half a minute, and the riddle is spent" {
   with_server(() => {
     stock_museum()
-    _ = approach("ann")
+    _ = approach("tia")
     if each(true, false) {
-      expect say("ann", "give up") == "The answer was comb. She turns you away."
+      expect say("tia", "give up") == "The answer was comb. She turns you away."
     } else {
-      _ = say("ann", "answer dog")
-      expect say("ann", "answer spoon")
+      _ = say("tia", "answer dog")
+      expect say("tia", "answer spoon")
         == "No: spoon has no teeth. The answer was comb. She turns you away."
     }
 
     for line in ["answer comb", "give up"] {
-      expect say("ann", line).starts_with("! You have no riddle.")
+      expect say("tia", line).starts_with("! You have no riddle.")
     }
 
     wait(28s)
-    expect say("ann", "wait").starts_with("! She turned you away.")
+    expect say("tia", "wait").starts_with("! She turned you away.")
     wait(2s)
-    next = approach("ann")
+    next = approach("tia")
     expect next.starts_with("* Riddle 2:") and not next.ends_with(comb_riddle)
   })
 }
@@ -334,25 +339,54 @@ test "a traveler who fails is turned away for half a minute, and the riddle is s
 test "a riddle is judged by the museum as it stood when asked" {
   with_server(() => {
     stock_museum()
-    _ = approach("ann")
+    _ = approach("tia")
+    for name in ["ann", "bo"] { expect hear(name) == credit_news(1) }
     _ = say("bo", "add saw")
     confirm(["saw has teeth", "saw cannot eat", "dog cannot eat"])
     for statement in ["comb has teeth", "comb cannot eat"] { _ = say("bo", "retract {statement}") }
 
     expect say("ann", "remove comb") == "Removed comb."
-    expect say("ann", "answer saw").starts_with("! That wasn't in the museum")
-    expect say("ann", "answer dog").starts_with("No, not by what she knew when she asked.")
-    expect say("ann", "answer comb") == comb_is_right
+    expect say("tia", "answer saw").starts_with("! That wasn't in the museum")
+    expect say("tia", "answer dog").starts_with("No, not by what she knew when she asked.")
+    expect say("tia", "answer comb") == comb_is_right
   })
 }
 
 test "answering on two connections at once earns one passage" {
   with_server(() => {
     stock_museum()
-    _ = approach("ann")
-    _ = log_in("ann again", "ann")
+    _ = approach("tia")
+    _ = log_in("tia again", "tia")
     replies =
-      simulate(only: [], () => tasks.map(["ann", "ann again"], on => say(on, "answer comb")))
+      simulate(only: [], () => tasks.map(["tia", "tia again"], on => say(on, "answer comb")))
     expect replies.sorted() == ["! You have no riddle. To get one, type: wait", comb_is_right]
+  })
+}
+
+// ## Scores
+
+test "a riddle earns one credit for each player that it relied on" {
+  with_server(() => {
+    stock_museum()
+    expect say("tia", "scores").starts_with("Solvers: nobody yet\nContributors: nobody yet\n")
+    for name in ["backer", "liar", "idler"] { join(name) }
+    _ = say("backer", "vouch dog can eat")
+    _ = say("liar", "vouch dog cannot eat")
+    _ = say("idler", "vouch comb is black")
+
+    _ = approach("tia")
+    expect hear("backer") == credit_news(1) and hear("liar") == "" and hear("idler") == ""
+    _ = say("tia", "answer comb")
+    for _ in 0..2 {
+      answer = if approach("tia").contains("I can eat") { "dog" } else { "spoon" }
+      expect say("tia", "answer {answer}").starts_with("Yes")
+    }
+
+    expect say("tia", "scores") == """
+      Solvers: tia 3
+      Contributors: ann 3, bo 3, backer 2
+      You have 3 passages and 0 credit.
+      """
+    expect not log_in("ann again", "ann").contains("credit")
   })
 }

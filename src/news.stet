@@ -4,16 +4,32 @@ import ./words { PlayerName }
 
 // A connection keeps the last News that it saw, and reports the difference. So a client that falls
 // behind skips ahead, and nothing piles up for it.
-pub data News { riddle_number: Int? = none, is_stalled: Bool = false }
+pub data News { riddle_number: Int? = none, is_stalled: Bool = false, credit: Size }
+
+// What a new connection has seen. It has yet to hear any riddle that's open, but old credit isn't
+// news.
+pub fn at_sign_in(state: State, name: PlayerName) -> News {
+  News { credit: state.player(name).credit }
+}
 
 pub fn latest(state: State, name: PlayerName) -> News {
-  News { riddle_number: state.player(name).trial?.number, is_stalled: state.line.is_stalled(name) }
+  player = state.player(name)
+  News {
+    riddle_number: player.trial?.number,
+    is_stalled: state.line.is_stalled(name),
+    credit: player.credit,
+  }
 }
 
 // Returns whole lines, or nothing.
 pub fn report(state: State, name: PlayerName, seen: News) -> Text {
+  player = state.player(name)
   var text = ""
-  if state.player(name).trial is some(trial) and trial.number != seen.riddle_number {
+  if player.credit > seen.credit {
+    text.add("* She has put your material in a riddle. Your credit is {player.credit}.\n")
+  }
+
+  if player.trial is some(trial) and trial.number != seen.riddle_number {
     text.add("* {trial.text()}\n")
   }
 

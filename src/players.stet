@@ -24,6 +24,7 @@ pub type Player {
   pub readonly password_hash: Text,
   pub readonly trial: Trial? = none,
   pub readonly passages: Size = 0,
+  pub readonly credit: Size = 0,  // the number of riddles that they contributed to
   turned_away_at: Moment? = none,
 }
 
@@ -80,3 +81,5 @@ pub fn Player.give_up(edit self, now: Moment) {
   @trial = none
   @turned_away_at = now
 }
+
+pub fn Player.add_credit(edit self) { @credit += 1 }

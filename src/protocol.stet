@@ -6,7 +6,7 @@ import ./words { ObjectName }
 pub type Request = query(Query) | command(Command) | nothing | quit
 
 // A query only reads.
-pub type Query = help | riddle | museum | look(ObjectName) | notebook(page: Int)
+pub type Query = help | riddle | museum | look(ObjectName) | notebook(page: Int) | scores
 
 pub type Command =
   | add(ObjectName)
@@ -38,6 +38,7 @@ pub const help = """
                           a FACT begins: has, has no, can, cannot, is, is not
   retract OBJECT FACT     take back what you vouched for
   notebook [PAGE]         see which objects she cannot tell apart
+  scores                  see who has the most passages and credit
   quit                    disconnect
   """
 
@@ -60,6 +61,7 @@ pub fn parse(line: [u8]) -> Request {
     "riddle" if rest.is_empty() => :query(:riddle)
     "answer" => :command(:answer(parse_object(rest)))
     "give" if rest is ["up"] => :command(:give_up)
+    "scores" if rest.is_empty() => :query(:scores)
     "quit" if rest.is_empty() => :quit
     else => fail Refusal.unknown_command
   }

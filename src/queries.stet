@@ -1,11 +1,14 @@
 // The requests that only read.
 import ./museum { Museum }
 import ./notebook
+import ./players { Player }
 import ./protocol
 import ./refusal { Refusal }
 import ./state { State }
 import ./wording
 import ./words { ObjectName, PlayerName }
+
+const leaders_shown = 10
 
 // Returns the reply.
 pub fn run(state: State, player: PlayerName, query: protocol.Query) -> Text {
@@ -15,6 +18,7 @@ pub fn run(state: State, player: PlayerName, query: protocol.Query) -> Text {
     :museum => list_objects(state.museum)
     :look(object) => look(state.museum, object)
     :notebook(page) => notebook.show(state.museum, page)
+    :scores => scores(state, player)
   }
 }
 
@@ -32,4 +36,23 @@ fn look(museum: Museum, object: ObjectName) -> Text {
   for (about, fact) in facts { text.add("\n  {wording.fact(object, about, fact)}") }
 
   text
+}
+
+fn scores(state: State, name: PlayerName) -> Text {
+  you = state.player(name)
+  """
+    Solvers: {leaders(state, player => player.passages)}
+    Contributors: {leaders(state, player => player.credit)}
+    You have {you.passages.with_noun("passage", "passages")} and {you.credit} credit.
+    """
+}
+
+// Ties are in alphabetical order.
+fn leaders(state: State, score: fn(Player) -> Size) -> Text {
+  ranked = state.players.all()
+    .map(row => (row.key(), score(row.value())))
+    .filter(((_, points)) => points > 0)
+    .sorted_by(((_, points)) => -points)
+  if ranked.is_empty() { return "nobody yet" }
+  ranked.first_items(leaders_shown).map(((name, points)) => "{name} {points}").join(", ")
 }

@@ -2,7 +2,7 @@
 // `is_fair` decides.
 import ./clues { Clue, Trait }
 import ./museum { Museum }
-import ./words { ObjectName }
+import ./words { ObjectName, PlayerName }
 
 // The clues are kept in order and without repeats, so that a set of them has just one form.
 pub data Riddle { answer: ObjectName, clues: List<Clue> }
@@ -113,4 +113,22 @@ pub proof fn no_other_answer_is_right(
 
   claim (every clue in riddle.clues { truth.has(clue.about) == clue.holds })
     == (object == riddle.answer)
+}
+
+// Those who made a fair riddle possible: the donor of its answer, and the witnesses on the winning
+// side of each confirmed fact about its clues, whether that fits an object or rules one out.
+pub fn contributors(museum: Museum, riddle: Riddle) -> Set<PlayerName> {
+  exhibit = museum.objects.get(riddle.answer) else panic("a fair riddle's answer is in the museum")
+  var found = Set.of([exhibit.donor])
+  for object in museum.object_names() {
+    for clue in riddle.clues {
+      fact = museum.facts.get((object, clue.about)) else continue
+      holds = fact.verdict() else continue
+      for witness, voice in fact.voices {
+        if voice == holds { found.add(witness) }
+      }
+    }
+  }
+
+  found
 }

@@ -24,3 +24,9 @@ test "the check agrees with the model" (seed: u64) {
     }
   }
 }
+
+test "the donor of the answer is a contributor, and other donors aren't" {
+  museum = worlds.museum_of(worlds.drawn(["yy", "ny"]))
+  found = contributors(museum, worlds.riddle_of(0, [(0, :yes)]))
+  expect found.keys().sorted() == ["donor-0", "witness-0-0", "witness-0-1"]
+}

@@ -26,7 +26,7 @@ pub fn run(edit connection: listener.Connection, player: PlayerName) {
   session = Session { player, id: SessionId(Random.bytes(8).le64(0) else panic("it has 8 bytes")) }
   connection.send("Welcome, {player}. To see what you can do, type: help\n")
   connection.idle_timeout = forever  // A player may only listen. TCP keepalive drops a dead one.
-  var seen = News {}
+  var seen = news.at_sign_in(database.state(), player)
   loop {
     typed = next_line(edit connection, player, edit seen) catch listener.EndReason(:too_long) {
       connection.skip_line()

@@ -46,8 +46,9 @@ pub fn State.player(self, name: PlayerName) -> Player {
   @players.get(name) else panic("a player who has signed in is never removed")
 }
 
-// Asks the first traveler in line this riddle. Returns false, and changes nothing, if nobody is
-// waiting, or if the riddle has been asked or isn't fair in the museum as it is now.
+// Asks the first traveler in line this riddle, and credits its contributors. Returns false, and
+// changes nothing, if nobody is waiting, or if the riddle has been asked or isn't fair in the
+// museum as it is now.
 pub fn State.ask(edit self, riddle: Riddle) -> Bool {
   claim if result {
     riddles.meets_the_rules(old @museum, riddle)
@@ -69,6 +70,12 @@ pub fn State.ask(edit self, riddle: Riddle) -> Bool {
 
   @players.put(name, player)
   @line.leave(name) catch _ { panic("the first traveler is in line") }
+  for contributor in riddles.contributors(@museum, riddle) {
+    if not @players.update(contributor, it => it.add_credit()) {
+      panic("a contributor is a player")
+    }
+  }
+
   true
 }
 
