@@ -1,6 +1,8 @@
 // These tests run the real main on a simulated network, disk and clock.
 import tasks
-import server/scenarios { close, power_loss, start, wait, write_bytes }
+import server/scenarios {
+  checkpoint, close, power_loss, send_sigterm, set_disk_fault, start, wait, write_bytes,
+}
 
 with scenarios
 
@@ -388,5 +390,64 @@ test "a riddle earns one credit for each player that it relied on" {
       You have 3 passages and 0 credit.
       """
     expect not log_in("ann again", "ann").contains("credit")
+  })
+}
+
+// ## Failures
+
+// These run many times, each with a different fault inside `simulate`: a crash, a power loss, a
+// full disk or a failed sync, at each write and sync in turn.
+test "whatever fails, a riddle that was heard stays with its traveler and isn't asked again" {
+  with_server(() => {
+    stock_museum()
+    heard = simulate(() => say("tia", "wait") + hear("tia"))
+
+    power_loss()
+    start([])
+    has_riddle = log_in("tia again", "tia").contains(comb_riddle)
+    expect has_riddle or not heard.contains("Riddle")
+
+    join("cy")
+    expect approach("cy").contains(comb_riddle) == not has_riddle
+    expect say("cy", "scores").contains(if has_riddle { "ann 2, bo 2" } else { "ann 1, bo 1" })
+  })
+}
+
+test "whatever fails, an answer earns its passage once, and a confirmed one is kept" {
+  with_server(() => {
+    stock_museum()
+    _ = approach("tia")
+    reply = simulate(() => say("tia", "answer comb"))
+
+    power_loss()
+    start([])
+    is_open = log_in("tia again", "tia").contains(comb_riddle)
+    expect not (is_open and reply == comb_is_right)
+    if is_open { expect say("tia again", "answer comb") == comb_is_right }
+    expect say("tia again", "scores").ends_with("You have 1 passage and 0 credit.")
+  })
+}
+
+test "a riddle that goes stale while it waits to be saved isn't asked" {
+  with_server(() => {
+    stock_museum()
+    set_disk_fault(:slow(1s))
+
+    // The sphinx sees only what's on disk, so she composes a riddle without the saw.
+    _ = write_bytes("ann", "add saw\n", 100ms)
+    _ = say("tia", "wait")
+    wait(10s)
+    expect say("tia", "riddle").ends_with("! You have no riddle. To get one, type: wait")
+  })
+}
+
+test "a shutdown says goodbye to those in line, and doesn't wait for them" {
+  with_server(() => {
+    join("tia")
+    expect approach("tia") == needs_material
+    since = checkpoint()
+    send_sigterm()
+    expect since.exit_codes() == [0] and checkpoint().at - since.at < 3_000
+    expect hear("tia") == "! The gate is closing. Come back later."
   })
 }

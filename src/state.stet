@@ -25,7 +25,33 @@ pub State is store.Tables
 pub const database = saved_state.Database<State>.new()
 
 pub State is saved_state.Stored {
-  fn rules(_before: State, _after: State, edit _tx: saved_state.Tx) {}
+  // This runs after every change, and nothing is saved if a rule is broken.
+  fn rules(before: State, after: State, edit tx: saved_state.Tx) {
+    archive_is_fixed = after.archive.asked.all_old_rows(before.archive.asked, _ => false)
+    tx.guard_rule("she never forgets a riddle", archive_is_fixed)
+
+    riddles_are_sound = after.players.all_new_values(
+      before.players,
+      player => player.trial?.riddle,
+      riddle => if riddle is some(asked) { is_properly_asked(before, after, asked) } else { true },
+    )
+    tx.guard_rule("a traveler's riddle is fair, new and recorded", riddles_are_sound)
+
+    earnings_are_kept =
+      after.players.all_changes(before.players, (_, was, now) => keeps_earnings(was, now))
+    tx.guard_rule("nobody loses a passage or a credit", earnings_are_kept)
+  }
+}
+
+fn is_properly_asked(before: State, after: State, riddle: Riddle) -> Bool {
+  riddles.is_fair(after.museum, riddle)
+    and not before.archive.has(riddle)
+    and after.archive.has(riddle)
+}
+
+fn keeps_earnings(before: Player?, after: Player?) -> Bool {
+  was = before else return true
+  after is some(now) and now.passages >= was.passages and now.credit >= was.credit
 }
 
 // Runs `apply` on a draft of the State and the time, and waits until its edits are on disk. If it
