@@ -1,8 +1,10 @@
 // These tests run the real main on a simulated network, disk and clock.
+import random
 import tasks
 import server/scenarios {
   checkpoint, close, power_loss, send_sigterm, set_disk_fault, start, wait, write_bytes,
 }
+import ./worlds { Hint, Said }
 
 with scenarios
 
@@ -449,5 +451,108 @@ test "a shutdown says goodbye to those in line, and doesn't wait for them" {
     send_sigterm()
     expect since.exit_codes() == [0] and checkpoint().at - since.at < 3_000
     expect hear("tia") == "! The gate is closing. Come back later."
+  })
+}
+
+// ## A whole game against a plain model
+
+const witnesses: List<Text> = ["ann", "bo", "cy"]
+const model_traits = 3
+
+// For each object that's in the museum, what each witness says of each trait.
+type Votes = Map<Int, Map<(Int, Text), Bool>>
+
+fn said_in(votes: Map<(Int, Text), Bool>, column: Int) -> Said {
+  lead = witnesses.sum(name => match votes.get((column, name)) {
+    some(true) => 1
+    some(false) => -1
+    none => 0
+  })
+
+  if lead >= 2 { :yes } else if lead <= -2 { :no } else { :nothing }
+}
+
+// Each fair riddle's clues, in order, and its answer.
+fn fair_riddles(votes: Votes) -> Map<List<Hint>, Int> {
+  world = votes.values().map(row => List.filled_by(model_traits, column => said_in(row, column)))
+  var found = Map<List<Hint>, Int>()
+  for at, object in votes.keys() {
+    for hints in worlds.hint_sets(world[at]) {
+      if worlds.is_good_riddle(world, at, hints) { found[hints] = object }
+    }
+  }
+
+  found
+}
+
+fn hints_in(riddle: Str) -> List<Hint> {
+  var hints = List<Hint>()
+  for column in 0..model_traits {
+    if riddle.contains("I have part {column}") { hints.push((column, :yes)) }
+    if riddle.contains("I have no part {column}") { hints.push((column, :no)) }
+  }
+
+  hints
+}
+
+// Sends a line as a witness, and returns whether it was accepted.
+fn act(witness: Str, line: Str) -> Bool { not say(witness, line).contains("! ") }
+
+fn edit_museum(edit votes: Votes, edit rng: random.Rng) {
+  object = rng.below(4)
+  column = rng.below(model_traits)
+  holds = rng.chance(0.5)
+  statement = "thing {object} {if holds { "has" } else { "has no" }} part {column}"
+  edit row = votes.get(object) else {
+    expect act("ann", "add thing {object}")
+    votes[object] = Map()
+    return
+  }
+
+  match rng.below(8) {
+    0 => {
+      is_blank = every it in 0..model_traits { said_in(row, it) is :nothing }
+      expect act("ann", "remove thing {object}") == is_blank
+      if is_blank { votes.swap_remove(object) }
+    }
+    1 => {
+      has_vouched = row.get((column, "bo")) == holds
+      expect act("bo", "retract {statement}") == has_vouched
+      if has_vouched { row.swap_remove((column, "bo")) }
+    }
+    else => for witness in witnesses {
+      if rng.chance(0.2) { continue }
+      expect act(witness, "vouch {statement}")
+      row[(column, witness)] = holds
+    }
+  }
+}
+
+test "she asks a fair, new riddle whenever there is one, as the museum changes" (seed: u64) {
+  set_time_limit(120s)
+  with_server(() => {
+    var rng = random.new(seed), votes: Votes = Map(), asked = Set<List<Hint>>()
+    for name in witnesses + ["tia"] { join(name) }
+    for round in 1..=15 {
+      for _ in 0..3 { edit_museum(edit votes, edit rng) }
+      if round == 10 {
+        power_loss()
+        start([])
+        for name in witnesses + ["tia"] {
+          close(name)
+          expect log_in(name, name).starts_with("Welcome")
+        }
+      }
+
+      fair = fair_riddles(votes)
+      heard = approach("tia")
+      if asked.has_all(Set.of(fair.keys())) {
+        expect heard == needs_material and act("tia", "leave")
+      } else {
+        expect fair.get(hints_in(heard)) is some(answer)
+          and asked.add(hints_in(heard))
+          and say("tia", "answer thing {answer}").starts_with("Yes")
+      }
+    }
   })
 }
