@@ -99,6 +99,8 @@ fn Search.finish(edit self, edit best: Best?, draft: Draft, candidates: [Candida
 
 fn Search.consider(self, edit best: Best?, draft: Draft) {
   clues = draft.chosen.map(it => @catalog.columns[it.column].clue).sorted()
+
+  // allow(slow-guard): checking the order costs less than the sort did.
   riddle = Riddle { answer: @catalog.names[@answer], clues }
   if not @archive.has(riddle) {
     best = Best { riddle, rank: rank(clues.size, draft.weakest_lure) }

@@ -1,0 +1,124 @@
+#!/usr/bin/env python3
+"""Plays the built server over real sockets, with a crowd, a kill and a shutdown.
+
+The test runner sets PROGRAM and PORT. The arguments, if any, are the numbers of objects, traits and
+travelers. Every riddle is checked against this script's own record of the facts.
+"""
+import os
+import random
+import re
+import socket
+import subprocess
+import sys
+import time
+from concurrent.futures import ThreadPoolExecutor
+
+OBJECTS, TRAITS, TRAVELERS = map(int, sys.argv[1:] or [60, 30, 50])
+ROUNDS = 5
+PORT = int(os.environ["PORT"])
+
+rng = random.Random(1)
+facts = [[rng.choice([True, False]) for _ in range(TRAITS)] for _ in range(OBJECTS)]
+servers = []
+
+
+def start():
+    command = [os.environ["PROGRAM"], "--listen", f"127.0.0.1:{PORT}", "--data", "data"]
+    servers.append(subprocess.Popen(command, stdout=subprocess.PIPE))
+    assert servers[-1].stdout.readline().startswith(b"listening"), "the server didn't start"
+
+
+class Player:
+    def __init__(self, name, command="join"):
+        self.socket = socket.create_connection(("127.0.0.1", PORT), timeout=120)
+        self.lines = self.socket.makefile("r")
+        self.send(f"{command} {name} sand and stone")
+        self.read_until("Welcome")
+
+    def send(self, line):
+        self.socket.sendall(line.encode() + b"\r\n")
+
+    def read_until(self, start):
+        for line in self.lines:
+            assert not line.startswith("!"), line
+            if line.startswith(start):
+                return line
+        raise AssertionError(f"the connection closed before {start!r}")
+
+    def ask(self, line, start):
+        self.send(line)
+        return self.read_until(start)
+
+
+def in_parallel(title, work, items):
+    began = time.monotonic()
+    with ThreadPoolExecutor(100) as pool:
+        results = list(pool.map(work, items))
+    print(f"{title}: {time.monotonic() - began:.2f} s", flush=True)
+    return results
+
+
+def donate(first):
+    donor = Player(f"donor-{first}")
+    for thing in range(first, min(first + 100, OBJECTS)):
+        donor.ask(f"add thing {thing}", "Added")
+
+
+def describe(number):
+    """Two witnesses share each slice of the museum, which is up to 100 traits of some objects."""
+    witness = Player(f"witness-{number}")
+    first_trait, first_thing = divmod(number // 2, 10)
+    for thing in range(first_thing, OBJECTS, 10):
+        for trait in range(first_trait * 100, min(first_trait * 100 + 100, TRAITS)):
+            verb = "has" if facts[thing][trait] else "has no"
+            witness.ask(f"vouch thing {thing} {verb} part {trait}", "Noted")
+
+
+def fitting(clues):
+    return [n for n, row in enumerate(facts) if all(row[trait] == holds for trait, holds in clues)]
+
+
+def solve_riddles(traveler):
+    heard = []
+    for _ in range(ROUNDS):
+        riddle = traveler.ask("wait", "* Riddle")
+        clues = frozenset((int(n), not no) for no, n in re.findall(r"I have (no )?part (\d+)", riddle))
+        [answer] = fitting(clues)
+        assert all(len(fitting(clues - {clue})) > 1 for clue in clues), riddle
+        traveler.ask(f"answer thing {answer}", "Yes")
+        heard.append(clues)
+    return heard
+
+
+def crowd(command):
+    travelers = in_parallel(command, lambda n: Player(f"traveler-{n}", command), range(TRAVELERS))
+    heard = in_parallel(f"{TRAVELERS * ROUNDS} riddles", solve_riddles, travelers)
+    return travelers, [clues for each in heard for clues in each]
+
+
+try:
+    start()
+    in_parallel("add", donate, range(0, OBJECTS, 100))
+    visitor = Player("visitor")
+    in_parallel("full notebook", lambda _: visitor.ask("notebook", "She cannot tell"), [0])
+    in_parallel("vouch", describe, range(20 * -(-TRAITS // 100)))
+    for line, reply in [
+        ("notebook", "Her notebook is empty"),
+        ("look thing 0", "thing 0, given by"),
+        ("museum", f"The museum holds {OBJECTS:,} objects"),
+    ]:
+        in_parallel(line, lambda _: visitor.ask(line, reply), [0])
+    _, before = crowd("join")
+
+    servers[-1].kill()
+    servers[-1].wait()
+    in_parallel("restart", lambda _: start(), [0])
+    travelers, after = crowd("login")
+    assert len(set(before + after)) == 2 * TRAVELERS * ROUNDS, "a riddle was asked twice"
+    assert f"{2 * ROUNDS} passages" in travelers[0].ask("scores", "You have")
+
+    servers[-1].terminate()
+    assert servers[-1].wait(20) == 0, "the server didn't stop cleanly"
+finally:
+    for server in servers:
+        server.kill()
