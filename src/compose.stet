@@ -6,13 +6,14 @@
 import bitset { BitSet }
 import random
 import ./archive { Archive }
-import ./catalog { Catalog }
+import ./catalog { Catalog, Column }
 import ./museum { Museum }
 import ./riddles { Riddle }
 
-// Only clues that rule out little can be very misleading, so without this her favorite riddles
-// would also be her longest.
+// The clues that suggest the most wrong answers rule out little, and are mostly denials. So without
+// these, her favorite riddles would be long lists of what the answer isn't.
 const comfortable_length = 5
+const comfortable_denials = 2
 
 // She compares the riddles of a few objects and not of all, or one object would always win.
 const shortlist_size = 5
@@ -26,21 +27,31 @@ pub type Outcome =
   | needs_effort  // The search stopped before it could tell.
 
 // A clue that fits the answer. Its lure is how many wrong answers it's confirmed of too.
-data Candidate { column: Size, lure: Int }
+data Candidate { column: Size, lure: Int, is_denial: Bool }
 
-// Higher is better: a length that's comfortable, or nearly so, then a high lure in the weakest
-// clue, then brevity. Adding a clue never raises it.
-type Rank = (Int, Int, Int)
+// What she judges a riddle by.
+data Style { length: Int = 0, denials: Int = 0, weakest_lure: Int = Int.max_value() }
 
-fn rank(length: Int, weakest_lure: Int) -> Rank {
-  (-max(length, comfortable_length), weakest_lure, -length)
+fn Style.adding(self, clue: Candidate) -> Style {
+  Style {
+    length: @length + 1,
+    denials: @denials + if clue.is_denial { 1 } else { 0 },
+    weakest_lure: min(@weakest_lure, clue.lure),
+  }
+}
+
+// Higher is better: comfort, then a high lure in the weakest clue, then brevity. The search relies
+// on the fact that adding a clue never raises it.
+fn Style.rank(self) -> (Int, Int, Int) {
+  discomfort = max(@length - comfortable_length, 0) + max(@denials - comfortable_denials, 0)
+  (-discomfort, @weakest_lure, -@length)
 }
 
 // A chosen clue, and the rivals that no other chosen clue rules out.
 data Chosen { column: Size, ruled_out_alone: BitSet }
 
 // Part of a riddle, in which every clue is needed.
-data Draft { chosen: List<Chosen> = [], rivals_left: BitSet, weakest_lure: Int }
+data Draft { chosen: List<Chosen> = [], rivals_left: BitSet, style: Style = Style {} }
 
 // Returns none if this clue would make an earlier one unnecessary.
 fn Draft.adding(self, catalog: Catalog, candidate: Candidate) -> Draft? {
@@ -53,14 +64,14 @@ fn Draft.adding(self, catalog: Catalog, candidate: Candidate) -> Draft? {
   ruled_out_alone.retain_all(rules_out)
   next.chosen.push(Chosen { column: candidate.column, ruled_out_alone })
   next.rivals_left.remove_all(rules_out)
-  next.weakest_lure = min(@weakest_lure, candidate.lure)
+  next.style = @style.adding(candidate)
   next
 }
 
-data Best { riddle: Riddle, rank: Rank }
+data Best { riddle: Riddle, style: Style }
 
-fn beats(contender: Rank, best: Best?) -> Bool {
-  if best is some(leader) { contender > leader.rank } else { true }
+fn beats(contender: Style, best: Best?) -> Bool {
+  if best is some(leader) { contender.rank() > leader.style.rank() } else { true }
 }
 
 // The search for one answer's riddles.
@@ -80,17 +91,16 @@ fn Search.finish(edit self, edit best: Best?, draft: Draft, candidates: [Candida
 
   // Some clue has to rule out this rival. Trying the strongest first leads to a short riddle early,
   // which then cuts off the long ones.
-  length = draft.chosen.size + 1
-  var untried = candidates.filter(it => beats(rank(length, min(draft.weakest_lure, it.lure)), best))
+  var untried = candidates.filter(it => beats(draft.style.adding(it), best))
   options = untried
     .filter(it => @catalog.columns[it.column].rules_out.has(rival))
     .sorted_by(it => -@catalog.columns[it.column].rules_out.count_shared(draft.rivals_left))
   for option in options {
     if @steps_left < 0 { return }
-    @steps_left -= length + untried.size
+    @steps_left -= draft.chosen.size + untried.size
     untried.retain(it => it != option)  // This branch lists every riddle that has the option.
     next = draft.adding(@catalog, option) else continue
-    if not beats(rank(length, next.weakest_lure), best) { continue }
+    if not beats(next.style, best) { continue }
 
     // allow(may-not-terminate): each level uses up one of the answer's facts, which are limited.
     @finish(edit best, next, untried)
@@ -102,9 +112,7 @@ fn Search.consider(self, edit best: Best?, draft: Draft) {
 
   // allow(slow-guard): checking the order costs less than the sort did.
   riddle = Riddle { answer: @catalog.names[@answer], clues }
-  if not @archive.has(riddle) {
-    best = Best { riddle, rank: rank(clues.size, draft.weakest_lure) }
-  }
+  if not @archive.has(riddle) { best = Best { riddle, style: draft.style } }
 }
 
 // Improves on `best` with a riddle for this answer, if it can. Returns whether it tried them all.
@@ -117,19 +125,16 @@ fn search_answer(
 ) -> Bool {
   var candidates = List<Candidate>(), ways_to_rule_out = List.filled(catalog.names.size, 0)
   for column in catalog.confirmed[answer] {
-    if catalog.columns[column].rules_out.is_empty() { continue }
-    candidates.push(Candidate { column, lure: catalog.columns[column].fits.count() - 1 })
-    for rival in catalog.columns[column].rules_out.iter() { ways_to_rule_out[rival] += 1 }
+    Column { clue, fits, rules_out } = catalog.columns[column]
+    if rules_out.is_empty() { continue }
+    candidates.push(Candidate { column, lure: fits.count() - 1, is_denial: not clue.holds })
+    for rival in rules_out.iter() { ways_to_rule_out[rival] += 1 }
   }
 
   rivals = catalog.rivals(answer)
   hardest_first = rivals.list().sorted_by(rival => ways_to_rule_out[rival])
   var search = Search { catalog, archive, answer, hardest_first, steps_left: effort }
-  search.finish(
-    edit best,
-    Draft { rivals_left: rivals, weakest_lure: hardest_first.size },
-    candidates,
-  )
+  search.finish(edit best, Draft { rivals_left: rivals }, candidates)
   search.steps_left >= 0
 }
 

@@ -18,13 +18,15 @@ fn ask_all(world: World, seed: u64, effort: Int) -> List<Riddle> {
 }
 
 // The model's riddles, each with how much she should like it.
-fn all_riddles(world: World) -> Map<Riddle, (Int, Int)> {
-  var found = Map<Riddle, (Int, Int)>()
+fn all_riddles(world: World) -> Map<Riddle, (Int, Int, Int)> {
+  var found = Map<Riddle, (Int, Int, Int)>()
   for answer, row in world {
     for hints in worlds.hint_sets(row) {
       if not worlds.is_good_riddle(world, answer, hints) { continue }
       lures = hints.map(((column, said)) => world.count(other => other[column] == said) - 1)
-      found[worlds.riddle_of(answer, hints)] = (lures.min() else panic("no clues"), -hints.size)
+      denials = hints.count(((_, said)) => said is :no)
+      found[worlds.riddle_of(answer, hints)] =
+        (-max(denials - 2, 0), lures.min() else panic("no clues"), -hints.size)
     }
   }
 
@@ -42,7 +44,9 @@ test "she asks every fair riddle once and nothing else, even if she starts with 
   }
 }
 
-test "in a small museum, she asks the most misleading riddles first" (seed: u64) {
+test "in a small museum, she asks the most misleading riddles first, apart from lists of denials" (
+  seed: u64,
+) {
   world = copy worlds.random_world(seed).first_items(5)
   liking = all_riddles(world)
   order = ask_all(world, seed, usual_effort).map(riddle => liking.get(riddle) else panic("unfair"))
@@ -74,6 +78,11 @@ test "she favors misleading riddles of up to five clues, but asks longer ones to
     expect ask_all(world_with_long_riddle(length), 0, usual_effort)
       .any(it => it.clues.size == length)
   }
+}
+
+test "a riddle with three denials waits until the others are used" {
+  asked = ask_all(worlds.drawn(["nnn", "ynn", "nyn", "nny"]), 0, usual_effort)
+  expect asked.map(riddle => riddle.clues.size) == [1, 1, 1, 3]
 }
 
 test "an object that nobody has described might be the answer to anything" {
