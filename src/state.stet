@@ -72,6 +72,8 @@ pub fn State.player(self, name: PlayerName) -> Player {
   @players.get(name) else panic("a player who has signed in is never removed")
 }
 
+spec fn State.trial_of(self, name: PlayerName) -> Trial? { @players.row(name)?.trial }
+
 // Asks the first traveler in line this riddle, and credits its contributors. Returns false, and
 // changes nothing, if nobody is waiting, or if the riddle has been asked or isn't fair in the
 // museum as it is now.
@@ -80,6 +82,12 @@ pub fn State.ask(edit self, riddle: Riddle) -> Bool {
     riddles.meets_the_rules(old @museum, riddle)
       and not (old @archive).has(riddle)
       and @archive.has(riddle)
+  }
+
+  // It's the only riddle that's handed out.
+  claim every other: PlayerName {
+    @trial_of(other) == (old self).trial_of(other)
+      or (result and @trial_of(other)?.riddle == riddle)
   }
 
   name = @line.first() else return false
@@ -108,6 +116,15 @@ pub fn State.ask(edit self, riddle: Riddle) -> Bool {
 // A guess is judged by the museum as it stood when the riddle was asked. A typo or a newer object
 // is refused, and doesn't use up a guess.
 pub fn State.guess(edit self, name: PlayerName, object: ObjectName, now: Moment) -> Judgment {
+  spec is_right = (old self).trial_of(name)?.riddle.answer == object
+  claim is_right == (succeeds and result is :passed)
+  claim if old @players.row(name) is some(before) {
+    @players.row(name) is some(after)
+      and after.passages == before.passages + if is_right { 1 } else { 0 }
+  }
+
+  claim if is_right { @trial_of(name) is none }
+
   var player = @player(name)
   trial = player.open_trial()
   if object != trial.riddle.answer and not @museum.has_kept(object, trial.museum_revision) {
