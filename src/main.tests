@@ -63,6 +63,8 @@ test "a bad name or a weak password can be corrected" {
 test "a stranger's line that isn't a command closes the connection" {
   with_server(() => {
     expect arrive("robot", "EHLO x\njoin ann {password}").starts_with("! She doesn't talk")
+    _ = hear("binary")
+    expect write_bytes("binary", concat([[0xff, '\n'], "join ann {password}\n"]), 1s).is_closed()
     join("ann")
   })
 }

@@ -19,7 +19,7 @@ pub fn identify(edit connection: listener.Connection) -> PlayerName? {
   connection.send("{instructions}\n")
   loop {
     connection.mark_idle()
-    line = connection.read_line(max_line_size).utf8() else ""
+    line = connection.read_line(max_line_size).utf8() else return none
     (command, arguments) = first_word(line)
     (name, password) = first_word(arguments)
     match command.lower_ascii()[..] {
