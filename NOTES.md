@@ -7,6 +7,12 @@
   Likewise a clue is necessary if some other object might fit without it.
 - **Do travelers share a riddle?** Here each gets their own, in the order that they began to wait,
   since a shared one would be asked more than once.
+- **How far should she prefer misleading clues?** Taken alone, that gives long lists of denials. So
+  riddles of at most five clues and two denials come first, and then those that exceed this least.
+  Among those, she wants the weakest clue to be confirmed of as many wrong answers as possible. She
+  compares the riddles of five random objects, or more if they have none, and in a large museum
+  takes the best that a bounded search finds.
+- **Can one person be two witnesses?** Yes, with two accounts, since anyone may join.
 
 ## Rules that must always hold
 1. My riddle fits exactly one object in the museum as it stood when I was asked.
@@ -16,3 +22,28 @@
 5. I pass the gate if I name the answer, and only then, and once for each riddle.
 6. What I was told I've earned is never lost.
 7. The notebook lists exactly the pairs of objects that no confirmed fact tells apart.
+
+## Other rules
+- A museum of fewer than two objects has no riddles.
+- A player has one voice on each fact. Vouching for its opposite replaces that voice.
+- "has a tail" and "has tail" are one fact, but "is an orange" and "is orange" are two. She knows no
+  synonyms or plurals.
+- Objects and facts are up to 40 ASCII letters, digits, spaces, hyphens and apostrophes. Case, and
+  an article before an object's name, are ignored. If a statement could be about two objects, as in
+  "tin can has a lid", it's about the one with the longer name.
+- An object with no confirmed facts may be removed by its donor, or after ten minutes by anyone.
+- When she has no riddle left, those in line are told once, and keep their places. She says so only
+  after a complete search, however long that takes.
+- A place in line ends with the connection that took it. A riddle has no time limit, and waits for a
+  traveler who disconnects.
+- A traveler may look at the museum while they have a riddle.
+- Naming something that wasn't in the museum when the riddle was asked, or that has since been
+  removed, doesn't use up a guess. The answer is accepted even if it has been removed.
+- Two wrong guesses, or giving up, spends the riddle and keeps the traveler out of line for 30 s. A
+  solver may get in line again at once.
+- When a riddle is asked, one credit goes to each player who gave its answer, or is on the winning
+  side of a confirmed fact about one of its clues, for any object.
+- Before sign-in, a failed login, a line that isn't a command or five minutes of silence closes the
+  connection.
+- The limits are 256 bytes a line, 10,000 players, 200 attempts to join an hour from one address,
+  1,000 objects, of which 100 from one donor, and 300 facts an object, of which 100 for one witness.

@@ -98,6 +98,10 @@ test "a player's mistakes don't close the connection" {
   with_server(() => {
     join("ann")
     expect say("ann", "dance") == "! She doesn't follow you. Type: help"
+    for line in ["look yeti", "remove yeti", "retract yeti has fur"] {
+      expect say("ann", line).starts_with("! The museum has no such object.")
+    }
+
     expect say("ann", "add").starts_with("! Name an object")
     expect say("ann", "add {"x".repeat(1_000)}") == "! That line is too long."
     expect say("ann", "\nhelp").contains("add OBJECT")

@@ -28,7 +28,7 @@ fn take_turn(stumped_at: Int?) -> Int? {
   snapshot = database.state()
   revision = snapshot.museum.revision
   if revision != stumped_at {
-    match think(snapshot) {
+    match think(snapshot, compose.usual_effort) {
       :found(riddle) => {
         _ = change((state, _) => state.ask(riddle))  // If it has gone stale, she starts again.
         return none
@@ -44,8 +44,8 @@ fn take_turn(stumped_at: Int?) -> Int? {
 
 // Searches harder and harder. She only stops without an answer if the museum changes, or if she's
 // canceled.
-fn think(snapshot: Frozen<State>) -> compose.Outcome {
-  var effort = compose.usual_effort
+fn think(snapshot: Frozen<State>, first_effort: Int) -> compose.Outcome {
+  var effort = first_effort
 
   // The first try isn't interrupted, or a museum that keeps changing would never get a riddle.
   var outcome = search(snapshot, effort)

@@ -57,3 +57,9 @@ test "the archive and players' earnings can't be lost" {
   expect not is_allowed(state => state.players.put(each("ann", "donor-0"), Player("hash")))
   expect not is_allowed(state => state.players.remove("ann"))
 }
+
+test "there's room for 10,000 players" {
+  var state = State {}
+  for n in 0..10_000 { state.add_player("player-{n}", "hash") }
+  expect state.add_player("ann", "hash") fails :too_many_players
+}

@@ -51,6 +51,11 @@ table voices(said: Said) -> List<Bool> {
 
 pub fn museum_of(world: World) -> Museum {
   var museum = Museum()
+  stock(edit museum, world)
+  museum
+}
+
+pub fn stock(edit museum: Museum, world: World) {
   for object, row in world {
     museum.add(name_of(object), "donor-{object}", Moment.epoch())
     for column, said in row {
@@ -60,8 +65,6 @@ pub fn museum_of(world: World) -> Museum {
       }
     }
   }
-
-  museum
 }
 
 pub fn are_opposed(a: Said, b: Said) -> Bool { (a, b) is (:yes, :no) | (:no, :yes) }
