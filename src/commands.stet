@@ -1,5 +1,5 @@
 // The commands that write. Each edits a draft of the State, which is discarded if it's refused.
-import ./clues { Clue }
+import ./clues { Clue, Trait }
 import ./line { SessionId }
 import ./museum { Museum }
 import ./protocol { Readings, Statement }
@@ -17,6 +17,34 @@ pub fn run(
   command: protocol.Command,
   now: Moment,
 ) -> Text {
+  // Vouching or retracting changes the player's own voice on one fact that they named.
+  claim if succeeds and command is :vouch(readings) {
+    any it in readings {
+      state.museum.has_one_new_voice(
+        old state.museum,
+        it.object,
+        it.said.clue.about,
+        player,
+        it.said.clue.holds,
+      )
+    }
+  }
+
+  claim if succeeds and command is :retract(readings) {
+    any it in readings {
+      state.museum.has_one_new_voice(old state.museum, it.object, it.said.clue.about, player, none)
+    }
+  }
+
+  // No command speaks for another player, or silences them unless it removes the object.
+  claim if succeeds {
+    every object: ObjectName, about: Trait, other: PlayerName {
+      other == player
+        or state.museum.voice(object, about, other) == old state.museum.voice(object, about, other)
+        or command == :remove(object)
+    }
+  }
+
   match command {
     :add(object) => {
       state.museum.add(object, player, now)

@@ -45,6 +45,20 @@ pub fn Museum.has_kept(self, name: ObjectName, since: Int) -> Bool {
 // An object that nobody describes might fit any riddle, so a typo or a prank would silence the
 // sphinx for good if it couldn't be removed.
 pub fn Museum.remove(edit self, name: ObjectName, player: PlayerName, now: Moment) {
+  // Its unconfirmed facts go with it, so a later object of that name doesn't inherit them.
+  claim if succeeds {
+    every object: ObjectName, about: Trait {
+      identical(
+        @facts.row((object, about)),
+        if object == name { none } else { old @facts.row((object, about)) },
+      )
+    }
+  }
+
+  claim every object: ObjectName, about: Trait {
+    @confirmed(object, about) == (old self).confirmed(object, about)
+  }
+
   exhibit = @objects.get(name) else fail Refusal.no_such_object
   label = @facts_about(name)
   if label.any(((_, fact)) => fact.verdict() is not none) { fail Refusal.object_described }
@@ -52,8 +66,7 @@ pub fn Museum.remove(edit self, name: ObjectName, player: PlayerName, now: Momen
     fail Refusal.object_too_new
   }
 
-  for (about, _) in label { @facts.remove((name, about)) }
-
+  _ = @facts.remove_range(:under(name))
   @objects.remove(name)
   @revision += 1
 }
@@ -64,6 +77,26 @@ pub spec fn Museum.confirmed(self, object: ObjectName, about: Trait) -> Bool? {
   if @facts.row((object, about)) is some(fact) { fact.confirmed() } else { none }
 }
 
+// What this witness says of the trait, or none if they haven't spoken.
+pub spec fn Museum.voice(self, object: ObjectName, about: Trait, witness: PlayerName) -> Bool? {
+  if @facts.row((object, about)) is some(fact) { fact.voices.get(witness) } else { none }
+}
+
+// The witness now says `said` of this fact, and no other voice on any fact differs from `before`.
+pub spec fn Museum.has_one_new_voice(
+  self,
+  before: Museum,
+  object: ObjectName,
+  about: Trait,
+  witness: PlayerName,
+  said: Bool?,
+) -> Bool {
+  @facts.differs_only_at(before.facts, (object, about)) and every player: PlayerName {
+    @voice(object, about, player)
+      == if player == witness { said } else { before.voice(object, about, player) }
+  }
+}
+
 // Whether the object is confirmed to have the trait, or confirmed not to. It's none if unknown.
 pub fn Museum.verdict(self, object: ObjectName, about: Trait) -> Bool? {
   claim result == @confirmed(object, about)
@@ -72,8 +105,20 @@ pub fn Museum.verdict(self, object: ObjectName, about: Trait) -> Bool? {
 }
 
 pub fn Museum.facts_about(self, object: ObjectName) -> List<(Trait, Fact)> {
+  claim succeeds == (@objects.row(object) is not none)
+  claim if succeeds { result.size == @facts.count_in(:under(object)) }
+  claim if succeeds {
+    every (about, fact) in result { identical(@facts.row((object, about)), some(fact)) }
+  }
+
+  claim if succeeds {
+    every about: Trait {
+      @facts.row((object, about)) is none or result.any(it => it.0 == about)
+    }
+  }
+
   if not @objects.has(object) { fail Refusal.no_such_object }
-  @facts.all().under(object).map(row => (row.key().1, row.value()))
+  @facts.all().under(object).to_list().map(((key, fact)) => (key.1, fact))
 }
 
 // Words a clue as the object's witnesses did.
@@ -83,6 +128,21 @@ pub fn Museum.word(self, object: ObjectName, clue: Clue) -> WordedClue {
 
 // Replaces whatever the witness said before about this trait of the object. Returns the fact.
 pub fn Museum.vouch(edit self, object: ObjectName, said: WordedClue, witness: PlayerName) -> Fact {
+  claim if succeeds {
+    @has_one_new_voice(old self, object, said.clue.about, witness, said.clue.holds)
+  } else {
+    identical(self, old self)
+  }
+
+  claim identical(@objects, old @objects)
+
+  // Only an unknown object or a crowded label is a reason to refuse.
+  claim if @objects.row(object) is none {
+    fails
+  } else if old @facts.count_in(:under(object)) < 100 {
+    succeeds
+  }
+
   if not @objects.has(object) { fail Refusal.no_such_object }
   var fact = @facts.get((object, said.clue.about)) else Fact()
   if fact.voices.is_empty() and @facts.count_under(object) >= max_facts_per_object {
@@ -101,6 +161,15 @@ pub fn Museum.vouch(edit self, object: ObjectName, said: WordedClue, witness: Pl
 
 // Takes back what the witness said. Returns the fact.
 pub fn Museum.retract(edit self, object: ObjectName, said: Clue, witness: PlayerName) -> Fact {
+  claim succeeds == ((old self).voice(object, said.about, witness) == said.holds)
+  claim if succeeds {
+    @has_one_new_voice(old self, object, said.about, witness, none)
+  } else {
+    identical(self, old self)
+  }
+
+  claim identical(@objects, old @objects)
+
   var fact = @facts.get((object, said.about)) else fail Refusal.not_vouched
   if fact.voices.get(witness) != some(said.holds) { fail Refusal.not_vouched }
   fact.retract(witness)
