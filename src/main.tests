@@ -289,6 +289,20 @@ test "a stumped sphinx says so once, and serves the line in order when she has m
   })
 }
 
+test "a stumped sphinx wakes when an object goes, or when a retraction confirms a fact" {
+  with_server(() => {
+    stock_museum()
+    join("cy")
+    _ = say("cy", "add saw")
+    _ = say("cy", "vouch saw has no teeth")
+    confirm(["saw has teeth"])
+    expect approach("tia") == needs_material
+
+    expect act("cy", each("remove saw", "retract saw has no teeth"))
+    expect hear("tia").starts_with("* Riddle 1:")
+  })
+}
+
 test "travelers who arrive at once get different riddles" {
   with_server(() => {
     stock_museum()
@@ -359,6 +373,18 @@ test "a riddle is judged by the museum as it stood when asked" {
     expect say("tia", "answer saw").starts_with("! That wasn't in the museum")
     expect say("tia", "answer dog").starts_with("No, not by what she knew when she asked.")
     expect say("tia", "answer comb") == comb_is_right
+  })
+}
+
+test "an object that was removed and added again isn't a choice for an earlier riddle" {
+  with_server(() => {
+    stock_museum()
+    _ = approach("tia")
+    for statement in ["dog has teeth", "dog can eat"] { expect act("bo", "retract {statement}") }
+    expect act("ann", "remove dog") and act("ann", "add dog")
+
+    expect say("tia", "answer dog").starts_with("! That wasn't in the museum")
+    expect say("tia", "answer spoon").ends_with("You have one more guess.")
   })
 }
 

@@ -23,12 +23,58 @@ pub Museum is store.Tables
 
 pub fn Museum.new() -> Museum { Museum {} }
 
+// ## Revisions
+
+// The same objects and the same confirmed facts, which is all that riddles are made of.
+pub spec fn Museum.has_same_material(self, other: Museum) -> Bool {
+  (every name: ObjectName {
+    (@objects.row(name) is none) == (other.objects.row(name) is none)
+  })
+    and every name: ObjectName, about: Trait {
+      @confirmed(name, about) == other.confirmed(name, about)
+    }
+}
+
+// A stumped sphinx sleeps until the revision changes, and mustn't be woken for nothing.
+spec fn Museum.is_revised_from(self, before: Museum) -> Bool {
+  if @has_same_material(before) {
+    @revision == before.revision
+  } else {
+    @revision > before.revision
+  }
+}
+
+// The rule for every saved change. The revision never falls, and it rises if an object or a
+// confirmed fact comes or goes. A new object is dated by a revision that no earlier riddle has.
+pub fn has_right_revision(before: Museum, after: Museum) -> Bool {
+  has_risen = after.revision > before.revision
+  after.revision >= before.revision
+    and after.facts.all_changes(
+      before.facts,
+      (_, was, now) => has_risen or was?.verdict() == now?.verdict(),
+    )
+    and after.objects.all_changes(before.objects, (_, _, now) => {
+      if now is some(exhibit) {
+        before.revision < exhibit.first_revision <= after.revision
+      } else {
+        has_risen
+      }
+    })
+}
+
 // ## Objects
 
 // In alphabetical order.
 pub fn Museum.object_names(self) -> List<ObjectName> { @objects.all().keys() }
 
 pub fn Museum.add(edit self, name: ObjectName, donor: PlayerName, now: Moment) {
+  claim @is_revised_from(old self)
+
+  // No riddle that's already been asked counts it as a choice.
+  claim if succeeds {
+    not @has_kept(name, old @revision) and @has_kept(name, @revision)
+  }
+
   if @objects.has(name) { fail Refusal.object_exists }
   if @objects.size() >= max_objects { fail Refusal.museum_full }
   donated = @objects.all().values().count(exhibit => exhibit.donor == donor)
@@ -45,6 +91,8 @@ pub fn Museum.has_kept(self, name: ObjectName, since: Int) -> Bool {
 // An object that nobody describes might fit any riddle, so a typo or a prank would silence the
 // sphinx for good if it couldn't be removed.
 pub fn Museum.remove(edit self, name: ObjectName, player: PlayerName, now: Moment) {
+  claim @is_revised_from(old self)
+
   // Its unconfirmed facts go with it, so a later object of that name doesn't inherit them.
   claim if succeeds {
     every object: ObjectName, about: Trait {
@@ -128,6 +176,7 @@ pub fn Museum.word(self, object: ObjectName, clue: Clue) -> WordedClue {
 
 // Replaces whatever the witness said before about this trait of the object. Returns the fact.
 pub fn Museum.vouch(edit self, object: ObjectName, said: WordedClue, witness: PlayerName) -> Fact {
+  claim @is_revised_from(old self)
   claim if succeeds {
     @has_one_new_voice(old self, object, said.clue.about, witness, said.clue.holds)
   } else {
@@ -161,6 +210,7 @@ pub fn Museum.vouch(edit self, object: ObjectName, said: WordedClue, witness: Pl
 
 // Takes back what the witness said. Returns the fact.
 pub fn Museum.retract(edit self, object: ObjectName, said: Clue, witness: PlayerName) -> Fact {
+  claim @is_revised_from(old self)
   claim succeeds == ((old self).voice(object, said.about, witness) == said.holds)
   claim if succeeds {
     @has_one_new_voice(old self, object, said.about, witness, none)

@@ -30,3 +30,47 @@ test "one witness can't fill an object's label, and a full label can still be co
   _ = museum.retract("comb", has("part 1").clue, "witness-0")
   expect museum.vouch("comb", has("teeth"), "ann") succeeds
 }
+
+// The comb is confirmed to have teeth, and one witness says that it has a handle.
+fn small_museum() -> Museum {
+  var museum = Museum()
+  for object in ["comb", "saw"] { museum.add(object, "ann", now) }
+  for witness in ["ann", "bo"] { _ = museum.vouch("comb", has("teeth"), witness) }
+  _ = museum.vouch("comb", has("handle"), "ann")
+  museum
+}
+
+test "material can't come or go without a new revision" {
+  before = small_museum()
+  var after = copy before
+  match each(0..5) {
+    0 => after.add("dog", "ann", now)
+    1 => after.remove("saw", "ann", now)
+    2 => _ = after.vouch("comb", has("handle"), "bo")
+    3 => _ = after.retract("comb", has("teeth").clue, "bo")
+    else => after.facts.remove(("comb", "have teeth"))
+  }
+
+  after.revision = before.revision + 1
+  expect has_right_revision(before, after)
+  after.revision = before.revision
+  expect not has_right_revision(before, after)
+}
+
+test "a voice that settles nothing needs no new revision, but the revision can't fall" {
+  before = small_museum()
+  var after = copy before
+  _ = after.vouch("comb", has("teeth"), "cy")
+  expect after.revision == before.revision and has_right_revision(before, after)
+  after.revision -= 1
+  expect not has_right_revision(before, after)
+}
+
+test "a new object can't be dated before it came, or after" {
+  before = small_museum()
+  var after = copy before
+  after.revision += 1
+  first_revision = before.revision + each(0, 2)
+  after.objects.insert("dog", Exhibit { donor: "ann", added_at: now, first_revision })
+  expect not has_right_revision(before, after)
+}

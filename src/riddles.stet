@@ -115,6 +115,13 @@ pub proof fn no_other_answer_is_right(
     == (object == riddle.answer)
 }
 
+// The harm to rule out: a riddle becomes possible, and the sphinx sleeps on. The museum's revision
+// stays the same only while its material does.
+pub proof fn same_material_makes_the_same_riddles(a: Museum, b: Museum, riddle: Riddle) {
+  require a.has_same_material(b)
+  claim meets_the_rules(a, riddle) == meets_the_rules(b, riddle)
+}
+
 // Those who made a fair riddle possible: the donor of its answer, and the witnesses on the winning
 // side of each confirmed fact about its clues, whether that fits an object or rules one out.
 pub fn contributors(museum: Museum, riddle: Riddle) -> Set<PlayerName> {

@@ -40,6 +40,11 @@ pub State is saved_state.Stored {
     earnings_are_kept =
       after.players.all_changes(before.players, (_, was, now) => keeps_earnings(was, now))
     tx.guard_rule("nobody loses a passage or a credit", earnings_are_kept)
+
+    revision_is_right = museum.has_right_revision(before.museum, after.museum)
+    kept_revision =
+      tx.keeps_rule("the museum's revision rises with its material", revision_is_right)
+    proved require kept_revision
   }
 }
 

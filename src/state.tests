@@ -20,12 +20,13 @@ fn game() -> State {
   state
 }
 
-fn is_allowed(make_edit: fn(edit State)) -> Bool {
+// Returns the name of the first rule that the edit breaks.
+fn broken_by(make_edit: fn(edit State)) -> Text? {
   before = game()
   var after = copy before, tx = saved_state.fake_tx("", now)
   make_edit(edit after)
   saved_state.run_rules(before, after, edit tx)
-  tx.broken_rule is none
+  tx.broken_rule.map(rule => "{rule.text()}")
 }
 
 // Gives Ann a riddle without going through `ask`.
@@ -36,12 +37,13 @@ fn State.force(edit self, forced: Riddle) {
 
 test "a traveler can't be given a riddle that's unrecorded, used or unfair" {
   fresh = riddle(1, [(1, :yes)])
-  expect is_allowed(state => { expect state.ask(fresh) })
-  expect not is_allowed(state => state.force(fresh))
-  expect not is_allowed(state => state.force(riddle(0, [(1, :no), (0, :yes)])))
-  expect not is_allowed(state => {
+  rule = "a traveler's riddle is fair, new and recorded"
+  expect broken_by(state => { expect state.ask(fresh) }) is none
+  expect broken_by(state => state.force(fresh)) == rule
+  expect broken_by(state => state.force(riddle(0, [(1, :no), (0, :yes)]))) == rule
+  expect rule == broken_by(state => {
     expect state.ask(fresh)
-    state.museum = worlds.museum_of(worlds.drawn(["y?", "yy", "nn"]))
+    _ = state.museum.retract(worlds.name_of(0), worlds.clue(1, false), "witness-1-0")
   })
 }
 
@@ -53,9 +55,16 @@ test "she won't ask a riddle that was composed before an object was added" {
 }
 
 test "the archive and players' earnings can't be lost" {
-  expect not is_allowed(state => { state.archive = Archive() })
-  expect not is_allowed(state => state.players.put(each("ann", "donor-0"), Player("hash")))
-  expect not is_allowed(state => state.players.remove("ann"))
+  expect broken_by(state => { state.archive = Archive() }) == "she never forgets a riddle"
+
+  rule = "nobody loses a passage or a credit"
+  expect broken_by(state => state.players.put(each("ann", "donor-0"), Player("hash"))) == rule
+  expect broken_by(state => state.players.remove("ann")) == rule
+}
+
+test "the museum can't go back to an earlier revision" {
+  expect broken_by(state => { state.museum = Museum() })
+    == "the museum's revision rises with its material"
 }
 
 test "there's room for 10,000 players" {
