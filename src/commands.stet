@@ -45,6 +45,26 @@ pub fn run(
     }
   }
 
+  // A player passes the gate if they name their own riddle's answer, and nobody passes otherwise.
+  claim every name: PlayerName {
+    spec is_solver = name == player
+      and command is :answer(object)
+      and (old state).trial_of(name)?.riddle.answer == object
+    if is_solver {
+      succeeds
+        and state.passages_of(name) == (old state).passages_of(name) + 1
+        and state.trial_of(name) is none
+    } else {
+      state.passages_of(name) == (old state).passages_of(name)
+    }
+  }
+
+  // Only a player's own guess or surrender touches their riddle.
+  claim every name: PlayerName {
+    state.trial_of(name) == (old state).trial_of(name)
+      or (name == player and command is :answer(_) | :give_up)
+  }
+
   match command {
     :add(object) => {
       state.museum.add(object, player, now)

@@ -8,9 +8,14 @@ import tasks
 import server/account
 import server/listener
 import server/saved_state
+import ./commands
+import ./players
 import ./sphinx
 import ./state { database }
 import ./talk
+
+// The claims on `commands.run` say who passes the gate, and there's no way around them.
+claim never uses players.Player.guess except [commands.run]
 
 data Options is cli.Cli {
   listen: net.Address,  // where players connect

@@ -27,6 +27,7 @@ pub type Player {
   pub readonly credit: Size = 0,  // the number of riddles that they contributed to
   turned_away_at: Moment? = none,
 }
+  claim every method except [guess] { @passages == old @passages }
 
 pub Player is store.Row
 
@@ -83,3 +84,34 @@ pub fn Player.give_up(edit self, now: Moment) {
 }
 
 pub fn Player.add_credit(edit self) { @credit += 1 }
+
+// ## Rules for every saved change
+// Each is given a player before and after it, or none if there was or is no such player.
+
+pub fn keeps_earnings(before: Player?, after: Player?) -> Bool {
+  was = before else return true
+  after is some(now) and now.passages >= was.passages and now.credit >= was.credit
+}
+
+// Passages rise by one at most, as a riddle ends, and never for someone who's being turned away.
+pub fn earns_passage_by_riddle(before: Player?, after: Player?) -> Bool {
+  now = after else return true
+  was = before else return now.passages == 0
+  now.passages <= was.passages
+    or (now.passages - 1 == was.passages
+      and was.trial is not none
+      and now.trial is none
+      and now.turned_away_at == was.turned_away_at)
+}
+
+// An open riddle can only lose a guess, or end with a passage or with being turned away.
+pub fn keeps_open_riddle(before: Player?, after: Player?, time: Moment) -> Bool {
+  was = before else return true
+  open = was.trial else return true
+  now = after else return false
+  if now.trial is some(kept) {
+    kept == open or kept == Trial { ..open, is_last_guess: true }
+  } else {
+    now.passages > was.passages or now.turned_away_at == time
+  }
+}

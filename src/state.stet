@@ -38,8 +38,25 @@ pub State is saved_state.Stored {
     tx.guard_rule("a traveler's riddle is fair, new and recorded", riddles_are_sound)
 
     earnings_are_kept =
-      after.players.all_changes(before.players, (_, was, now) => keeps_earnings(was, now))
-    tx.guard_rule("nobody loses a passage or a credit", earnings_are_kept)
+      after.players.all_changes(before.players, (_, was, now) => players.keeps_earnings(was, now))
+    kept_earnings = tx.keeps_rule("nobody loses a passage or a credit", earnings_are_kept)
+    proved require kept_earnings
+
+    passages_are_earned = after.players.all_changes(
+      before.players,
+      (_, was, now) => players.earns_passage_by_riddle(was, now),
+    )
+    kept_passages =
+      tx.keeps_rule("a passage is earned only by solving a riddle", passages_are_earned)
+    proved require kept_passages
+
+    riddles_stay_open = after.players.all_changes(
+      before.players,
+      (_, was, now) => players.keeps_open_riddle(was, now, tx.now),
+    )
+    kept_open =
+      tx.keeps_rule("an open riddle stays as it was asked until it ends", riddles_stay_open)
+    proved require kept_open
 
     revision_is_right = museum.has_right_revision(before.museum, after.museum)
     kept_revision =
@@ -52,11 +69,6 @@ fn is_properly_asked(before: State, after: State, riddle: Riddle) -> Bool {
   riddles.is_fair(after.museum, riddle)
     and not before.archive.has(riddle)
     and after.archive.has(riddle)
-}
-
-fn keeps_earnings(before: Player?, after: Player?) -> Bool {
-  was = before else return true
-  after is some(now) and now.passages >= was.passages and now.credit >= was.credit
 }
 
 // Runs `apply` on a draft of the State and the time, and waits until its edits are on disk. If it
@@ -77,7 +89,9 @@ pub fn State.player(self, name: PlayerName) -> Player {
   @players.get(name) else panic("a player who has signed in is never removed")
 }
 
-spec fn State.trial_of(self, name: PlayerName) -> Trial? { @players.row(name)?.trial }
+pub spec fn State.trial_of(self, name: PlayerName) -> Trial? { @players.row(name)?.trial }
+
+pub spec fn State.passages_of(self, name: PlayerName) -> Int { @players.row(name)?.passages else 0 }
 
 // Asks the first traveler in line this riddle, and credits its contributors. Returns false, and
 // changes nothing, if nobody is waiting, or if the riddle has been asked or isn't fair in the
@@ -93,6 +107,18 @@ pub fn State.ask(edit self, riddle: Riddle) -> Bool {
   claim every other: PlayerName {
     @trial_of(other) == (old self).trial_of(other)
       or (result and @trial_of(other)?.riddle == riddle)
+  }
+
+  // Nobody passes the gate, loses anything or has their open riddle replaced.
+  claim every other: PlayerName {
+    if old @players.row(other) is some(was) {
+      @players.row(other) is some(now)
+        and now.passages == was.passages
+        and now.credit >= was.credit
+        and (was.trial is none or now.trial == was.trial)
+    } else {
+      @players.row(other) is none
+    }
   }
 
   name = @line.first() else return false
@@ -129,6 +155,15 @@ pub fn State.guess(edit self, name: PlayerName, object: ObjectName, now: Moment)
   }
 
   claim if is_right { @trial_of(name) is none }
+
+  // A wrong guess counts only if the object has been in the museum since the riddle was asked.
+  claim if (old self).trial_of(name) is some(trial) and not is_right {
+    succeeds
+      == (@museum.objects.row(object) is some(exhibit)
+        and exhibit.first_revision <= trial.museum_revision)
+  }
+
+  claim if fails { identical(self, old self) }
 
   var player = @player(name)
   trial = player.open_trial()

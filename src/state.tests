@@ -20,9 +20,17 @@ fn game() -> State {
   state
 }
 
+// Ann has been asked her second riddle, whose answer is object 1.
+fn game_with_open_riddle() -> State {
+  var state = game()
+  expect state.ask(riddle(1, [(1, :yes)]))
+  state
+}
+
+fn broken_by(make_edit: fn(edit State)) -> Text? { broken_from(game(), make_edit) }
+
 // Returns the name of the first rule that the edit breaks.
-fn broken_by(make_edit: fn(edit State)) -> Text? {
-  before = game()
+fn broken_from(before: State, make_edit: fn(edit State)) -> Text? {
   var after = copy before, tx = saved_state.fake_tx("", now)
   make_edit(edit after)
   saved_state.run_rules(before, after, edit tx)
@@ -60,6 +68,22 @@ test "the archive and players' earnings can't be lost" {
   rule = "nobody loses a passage or a credit"
   expect broken_by(state => state.players.put(each("ann", "donor-0"), Player("hash"))) == rule
   expect broken_by(state => state.players.remove("ann")) == rule
+}
+
+test "a passage can't be had without a riddle" {
+  var solver = game_with_open_riddle().player("ann")
+  expect solver.guess(worlds.name_of(1), now) is :passed
+  expect broken_by(state => state.players.put(each("ann", "newcomer"), solver))
+    == "a passage is earned only by solving a riddle"
+}
+
+test "an open riddle can end, but it can't vanish" {
+  open = game_with_open_riddle()
+  expect broken_from(open, state => { _ = state.guess("ann", worlds.name_of(each(0..3)), now) })
+    is none
+  expect broken_from(open, state => state.give_up("ann", now)) is none
+  expect broken_from(open, state => state.players.put("ann", game().player("ann")))
+    == "an open riddle stays as it was asked until it ends"
 }
 
 test "the museum can't go back to an earlier revision" {
