@@ -25,10 +25,17 @@ fn digest(clues: [Clue]) -> [u8; 32] {
 
 pub fn Archive.has(self, riddle: Riddle) -> Bool { @asked.has(digest(riddle.clues)) }
 
+pub spec fn Archive.keeps_all_of(self, earlier: Archive) -> Bool {
+  every key: [u8; 32] {
+    earlier.asked.row(key) is none or identical(@asked.row(key), earlier.asked.row(key))
+  }
+}
+
 // Returns false, and records nothing, if the riddle mustn't be asked.
 pub fn Archive.record(edit self, museum: Museum, riddle: Riddle) -> Bool {
   claim result == (riddles.meets_the_rules(museum, riddle) and not (old self).has(riddle))
   claim if result { @has(riddle) }
+  claim @keeps_all_of(old self)
   claim every earlier: Riddle {
     if (old self).has(earlier) { @has(earlier) }
   }

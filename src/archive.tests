@@ -18,3 +18,6 @@ test "clues that were used can't be used again, even for another answer" {
 // If this changed, every riddle in a saved game could be asked again.
 expect codec.hex(digest([worlds.clue(0, true), worlds.clue(1, false)]))
   == "b8a228d52d15e6eb2c065a1f5f711d9dd6f01d01acc12313c83ada9787d2f088"
+
+// The order of the clues goes into that digest, so it can't change either.
+expect worlds.clue(0, true) < worlds.clue(1, false)

@@ -28,14 +28,29 @@ pub State is saved_state.Stored {
   // This runs after every change, and nothing is saved if a rule is broken.
   fn rules(before: State, after: State, edit tx: saved_state.Tx) {
     archive_is_fixed = after.archive.asked.all_old_rows(before.archive.asked, _ => false)
-    tx.guard_rule("she never forgets a riddle", archive_is_fixed)
+    kept_archive = tx.keeps_rule("she never forgets a riddle", archive_is_fixed)
+    proved require kept_archive
 
     riddles_are_sound = after.players.all_new_values(
       before.players,
       player => player.trial?.riddle,
       riddle => if riddle is some(asked) { is_properly_asked(before, after, asked) } else { true },
     )
-    tx.guard_rule("a traveler's riddle is fair, new and recorded", riddles_are_sound)
+    kept_riddles = tx.keeps_rule("a traveler's riddle is fair, new and recorded", riddles_are_sound)
+    proved require kept_riddles
+
+    // Two travelers who were given one riddle in the same change would both pass the rule above.
+    trials_begin_properly = after.players.all_changes(before.players, (name, was, now) => {
+      if was?.trial is none and now?.trial is some(trial) {
+        begins_properly(before, after, name, trial)
+      } else {
+        true
+      }
+    })
+
+    kept_turns =
+      tx.keeps_rule("a riddle goes to the first in line, with two guesses", trials_begin_properly)
+    proved require kept_turns
 
     earnings_are_kept =
       after.players.all_changes(before.players, (_, was, now) => players.keeps_earnings(was, now))
@@ -71,6 +86,14 @@ fn is_properly_asked(before: State, after: State, riddle: Riddle) -> Bool {
     and after.archive.has(riddle)
 }
 
+// A connection notices a new riddle by its number, and a guess is judged by its revision.
+fn begins_properly(before: State, after: State, name: PlayerName, trial: Trial) -> Bool {
+  before.line.first() == name
+    and not trial.is_last_guess
+    and trial.number == after.archive.asked.size()
+    and trial.museum_revision == after.museum.revision
+}
+
 // Runs `apply` on a draft of the State and the time, and waits until its edits are on disk. If it
 // fails, they're discarded.
 pub fn change<T: Copy + Owned>(
@@ -97,16 +120,25 @@ pub spec fn State.passages_of(self, name: PlayerName) -> Int { @players.row(name
 // changes nothing, if nobody is waiting, or if the riddle has been asked or isn't fair in the
 // museum as it is now.
 pub fn State.ask(edit self, riddle: Riddle) -> Bool {
+  spec first = old @line.first()
+  claim result
+    == (first is not none
+      and riddles.meets_the_rules(old @museum, riddle)
+      and not (old @archive).has(riddle))
   claim if result {
-    riddles.meets_the_rules(old @museum, riddle)
-      and not (old @archive).has(riddle)
-      and @archive.has(riddle)
+    @archive.has(riddle)
+      and first is some(name)
+      and @trial_of(name) is some(trial)
+      and trial.riddle == riddle
+      and begins_properly(old self, self, name, trial)
   }
+
+  claim identical(@museum, old @museum) and @archive.keeps_all_of(old @archive)
 
   // It's the only riddle that's handed out.
   claim every other: PlayerName {
     @trial_of(other) == (old self).trial_of(other)
-      or (result and @trial_of(other)?.riddle == riddle)
+      or (result and first == other and @trial_of(other)?.riddle == riddle)
   }
 
   // Nobody passes the gate, loses anything or has their open riddle replaced.

@@ -55,6 +55,28 @@ test "a traveler can't be given a riddle that's unrecorded, used or unfair" {
   })
 }
 
+// Changes a copy of Ann's trial, and gives it to this player in place of their record.
+fn State.alter_trial(edit self, name: PlayerName, alter: fn(edit Trial)) {
+  var trial = @player("ann").open_trial(), player = game().player(name)
+  alter(edit trial)
+  player.begin_trial(trial)
+  @players.put(name, player)
+}
+
+test "one riddle can't go to two travelers, or start with the wrong guesses, number or revision" {
+  broken = broken_by(state => {
+    expect state.ask(riddle(1, [(1, :yes)]))
+    match each(0..4) {
+      0 => state.alter_trial("donor-2", _ => {})
+      1 => state.alter_trial("ann", trial => { trial.is_last_guess = true })
+      2 => state.alter_trial("ann", trial => { trial.number -= 1 })
+      else => state.alter_trial("ann", trial => { trial.museum_revision -= 1 })
+    }
+  })
+
+  expect broken == "a riddle goes to the first in line, with two guesses"
+}
+
 test "she won't ask a riddle that was composed before an object was added" {
   var state = game()
   state.museum.add("saw", "ann", now)
