@@ -4,6 +4,7 @@ import server/saved_state
 import server/store
 import ./archive { Archive }
 import ./clues
+import ./hearing
 import ./line { Line }
 import ./museum { Museum }
 import ./players { Judgment, Player, Trial }
@@ -51,6 +52,17 @@ pub State is saved_state.Stored {
     kept_turns =
       tx.keeps_rule("a riddle goes to the first in line, with two guesses", trials_begin_properly)
     proved require kept_turns
+
+    recitals_are_true = after.players.all_new_values(
+      before.players,
+      player => player.trial,
+      trial => if trial is some(it) {
+        hearing.clues_in(it.recital) == it.riddle.clues
+      } else {
+        true
+      },
+    )
+    tx.guard_rule("a riddle's text says exactly its clues", recitals_are_true)
 
     earnings_are_kept =
       after.players.all_changes(before.players, (_, was, now) => players.keeps_earnings(was, now))

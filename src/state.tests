@@ -77,6 +77,22 @@ test "one riddle can't go to two travelers, or start with the wrong guesses, num
   expect broken == "a riddle goes to the first in line, with two guesses"
 }
 
+test "a riddle's text can't drop, add, repeat or reverse a clue" {
+  recital = each(
+    "",
+    "I have part 0. What am I?",
+    "I have no part 1. What am I?",
+    "I have part 1 and I have part 0. What am I?",
+    "I have part 1 and I have part 1. What am I?",
+  )
+  broken = broken_by(state => {
+    expect state.ask(riddle(1, [(1, :yes)]))
+    state.alter_trial("ann", trial => { trial.recital = recital })
+  })
+
+  expect broken == "a riddle's text says exactly its clues"
+}
+
 test "she won't ask a riddle that was composed before an object was added" {
   var state = game()
   state.museum.add("saw", "ann", now)
