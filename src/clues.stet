@@ -65,22 +65,74 @@ pub fn WordedClue.in_third_person(self) -> Text {
 
 // As in "I have a tail".
 fn WordedClue.in_first_person(self) -> Text {
+  claim result == @clause()
+
   (verb, phrase) = @parts()
   "{if @clue.holds { verb.own_affirmed } else { verb.own_denied }} {phrase}"
 }
 
 // Words a riddle. What the answer is comes first, and what it isn't comes as a twist.
 pub fn recite(clues: [WordedClue]) -> Text {
-  halves = [true, false]
-    .map(holds => clues.filter(it => it.clue.holds == holds).map(it => it.in_first_person()))
-    .filter(half => not half.is_empty())
-  "{halves.map(half => list_of(half)).join(", but ")}. What am I?"
+  require not clues.is_empty()
+  claim result == riddle_text(clues)
+
+  affirmed = clauses(clues.filter(it => it.clue.holds))
+  denied = clauses(clues.filter(it => not it.clue.holds))
+  if denied.is_empty() { return "{list_of(affirmed)}. What am I?" }
+  if affirmed.is_empty() { return "{list_of(denied)}. What am I?" }
+  "{list_of(affirmed)}, but {list_of(denied)}. What am I?"
+}
+
+fn clauses(clues: [WordedClue]) -> List<Text> {
+  claim result.map(it => it.bytes) == clues.map(it => it.clause())
+
+  clues.map(it => it.in_first_person())
 }
 
 // As in "a, b and c".
 fn list_of(items: [Text]) -> Text {
   require not items.is_empty()
+  claim result == listed(items.map(it => it.bytes))
 
   last = items.size - 1
   if last == 0 { items[0] } else { "{items[..last].join(", ")} and {items[last]}" }
+}
+
+// ## What a riddle's text has to be
+
+// One clause for each clue and no others, with the denials last.
+pub spec fn riddle_text(clues: [WordedClue]) -> [u8] {
+  affirmed = clues.filter(it => it.clue.holds).map(it => it.clause())
+  denied = clues.filter(it => not it.clue.holds).map(it => it.clause())
+  link: [u8] = if affirmed.size > 0 and denied.size > 0 { ", but " } else { "" }
+  listed(affirmed) + link + listed(denied) + ". What am I?"
+}
+
+// This spells its words out, so that a slip in the Verb table isn't in the claim too.
+spec fn WordedClue.clause(self) -> [u8] {
+  (verb, after) = @clue.about.bytes.cut(' ')
+  phrase = after else []
+  if not @clue.holds {
+    return if verb == "have" {
+      "I have no " + phrase
+    } else if verb == "can" {
+      "I cannot " + phrase
+    } else {
+      "I am not " + phrase
+    }
+  }
+
+  words = if @article is some(article) { article.bytes + " " + phrase } else { phrase }
+  if verb == "have" {
+    "I have " + words
+  } else if verb == "can" {
+    "I can " + words
+  } else {
+    "I am " + words
+  }
+}
+
+spec fn listed(items: [[u8]]) -> [u8] {
+  last = items.last() else return []
+  if items.size == 1 { last } else { items[..items.size - 1].join(", ") + " and " + last }
 }

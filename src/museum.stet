@@ -169,8 +169,14 @@ pub fn Museum.facts_about(self, object: ObjectName) -> List<(Trait, Fact)> {
   @facts.all().under(object).to_list().map(((key, fact)) => (key.1, fact))
 }
 
+pub spec fn Museum.worded(self, object: ObjectName, clue: Clue) -> WordedClue {
+  WordedClue { clue, article: @facts.row((object, clue.about))?.article }
+}
+
 // Words a clue as the object's witnesses did.
 pub fn Museum.word(self, object: ObjectName, clue: Clue) -> WordedClue {
+  claim result == @worded(object, clue)
+
   WordedClue { clue, article: @facts.get((object, clue.about))?.article }
 }
 

@@ -23,6 +23,11 @@ pub fn latest(state: State, name: PlayerName) -> News {
 
 // Returns whole lines, or nothing.
 pub fn report(state: State, name: PlayerName, seen: News) -> Text {
+  // A riddle that this connection hasn't heard is told whole, and it's the player's own.
+  claim if state.trial_of(name) is some(trial) and trial.number != seen.riddle_number {
+    any at: Size { appears_at(result, "* " + trial.as_told() + "\n", at) }
+  }
+
   player = state.player(name)
   var text = ""
   if player.credit > seen.credit {

@@ -18,7 +18,13 @@ pub data Trial {
 
 pub type Judgment = passed | try_again | turned_away
 
-pub fn Trial.text(self) -> Text { "Riddle {@number}: {@recital}" }
+pub fn Trial.text(self) -> Text {
+  claim result == @as_told()
+
+  "Riddle {@number}: {@recital}"
+}
+
+pub spec fn Trial.as_told(self) -> [u8] { "Riddle " + signed_decimal(@number) + ": " + @recital }
 
 pub type Player {
   pub readonly password_hash: Text,

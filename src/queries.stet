@@ -12,6 +12,14 @@ const leaders_shown = 10
 
 // Returns the reply.
 pub fn run(state: State, player: PlayerName, query: protocol.Query) -> Text {
+  claim if query is :riddle {
+    if state.trial_of(player) is some(trial) {
+      succeeds and result == trial.as_told()
+    } else {
+      fails
+    }
+  }
+
   match query {
     :help => protocol.help
     :riddle => state.player(player).open_trial().text()

@@ -145,6 +145,12 @@ pub fn State.ask(edit self, riddle: Riddle) -> Bool {
       and begins_properly(old self, self, name, trial)
   }
 
+  // Its text is made from the clues that were checked.
+  claim if result and first is some(name) and @trial_of(name) is some(trial) {
+    trial.recital
+      == clues.riddle_text(riddle.clues.map(clue => @museum.worded(riddle.answer, clue)))
+  }
+
   claim identical(@museum, old @museum) and @archive.keeps_all_of(old @archive)
 
   // It's the only riddle that's handed out.
