@@ -26,9 +26,15 @@ pub fn drawn(rows: [Str]) -> World {
 
 // Up to six objects and seven traits, most of them confirmed.
 pub fn random_world(seed: u64) -> World {
-  var rng = random.new(seed), world = List<List<Said>>()
+  var rng = random.new(seed)
   traits = rng.between(0, 7)
-  for _ in 0..rng.between(0, 6) {
+  objects = rng.between(0, 6)
+  world_of_size(edit rng, objects, traits)
+}
+
+pub fn world_of_size(edit rng: random.Rng, objects: Int, traits: Int) -> World {
+  var world = List<List<Said>>()
+  for _ in 0..objects {
     var row = List<Said>()
     for _ in 0..traits {
       row.push(Said.all[rng.below(if rng.chance(0.6) { 2 } else { 6 })])
@@ -68,6 +74,20 @@ pub fn stock(edit museum: Museum, world: World) {
 }
 
 pub fn are_opposed(a: Said, b: Said) -> Bool { (a, b) is (:yes, :no) | (:no, :yes) }
+
+// The pairs of objects that no confirmed fact tells apart, in alphabetical order.
+pub fn confused_pairs(world: World) -> List<(Size, Size)> {
+  var pairs = List<(Size, Size)>()
+  for a in 0..world.size {
+    for b in a + 1..world.size {
+      if every column, said in world[a] { not are_opposed(said, world[b][column]) } {
+        pairs.push((a, b))
+      }
+    }
+  }
+
+  pairs
+}
 
 // A clue in the model is a column, and `yes` or `no`.
 pub type Hint = (Int, Said)
