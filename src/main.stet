@@ -10,12 +10,16 @@ import server/listener
 import server/saved_state
 import ./commands
 import ./players
+import ./sign_in
 import ./sphinx
 import ./state { database }
 import ./talk
 
 // The claims on `commands.run` say who passes the gate, and there's no way around them.
 claim never uses players.Player.guess except [commands.run]
+
+// Outside players.stet, a password's hash is only read to check a login.
+claim never uses players.Player.secret_hash except [sign_in.log_in]
 
 data Options is cli.Cli {
   listen: net.Address,  // where players connect

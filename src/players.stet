@@ -27,7 +27,7 @@ pub fn Trial.text(self) -> Text {
 pub spec fn Trial.as_told(self) -> [u8] { "Riddle " + signed_decimal(@number) + ": " + @recital }
 
 pub type Player {
-  pub readonly password_hash: Text,
+  password_hash: Text,
   pub readonly trial: Trial? = none,
   pub readonly passages: Size = 0,
   pub readonly credit: Size = 0,  // the number of riddles that they contributed to
@@ -38,6 +38,9 @@ pub type Player {
 pub Player is store.Row
 
 pub fn Player.new(password_hash: Str) -> Player { Player { password_hash } }
+
+// Only for checking a password. A claim in main.stet keeps it from any other use.
+pub fn Player.secret_hash(self) -> Text { @password_hash }
 
 pub fn Player.open_trial(self) -> Trial { @trial else fail Refusal.no_riddle }
 

@@ -67,7 +67,7 @@ fn log_in(connection: listener.Connection, typed_name: Str, password: Str) -> Pl
   outcome = account.authenticate_conn(
     connection.socket,
     credentials.wrap_password(name, password),
-    _ => (name, (try database.state().players.get(name)).password_hash, 0),
+    _ => (name, (try database.state().players.get(name)).secret_hash(), 0),
   )
   match outcome {
     :known(_) => name

@@ -1,4 +1,9 @@
-// These tests break each rule in `State.rules` on purpose, which the commands never do.
+// These tests break each rule in `State.rules` on purpose, which the commands never do, and change
+// secrets behind the players' backs.
+import ./commands
+import ./news
+import ./protocol
+import ./queries
 import ./worlds
 
 const now = Moment.epoch()
@@ -133,4 +138,69 @@ test "there's room for 10,000 players" {
   var state = State {}
   for n in 0..10_000 { state.add_player("player-{n}", "hash") }
   expect state.add_player("ann", "hash") fails :too_many_players
+}
+
+// ## Secrets
+
+// Bo is a bystander whose password has this hash, and Ann's open riddle has this answer.
+fn game_with_secrets(hash: Str, answer: Int) -> State {
+  var state = game_with_open_riddle()
+  state.add_player("bo", hash)
+  state.museum.add("saw", "bo", now)
+  state.alter_trial("ann", trial => { trial.riddle = riddle(answer, [(1, :yes)]) })
+  state
+}
+
+// The reply to a line, even if it's a refusal, and then the news.
+fn told(take state: State, player: PlayerName, typed: Str) -> Text {
+  var draft = state
+  reply = match protocol.parse(typed) {
+    :query(query) => queries.run(draft, player, query)
+    :command(command) => commands.run(edit draft, player, line.SessionId(1), command, now)
+    :nothing | :quit => ""
+  } catch refusal {
+    "! {refusal.message}"
+  }
+
+  "{reply}\n{news.report(draft, player, news.News { credit: 0 })}"
+}
+
+const lines_to_try: List<Text> = [
+  "help",
+  "riddle",
+  "museum",
+  "scores",
+  "notebook",
+  "notebook 9",
+  "wait",
+  "leave",
+  "give up",
+  "look object 000",
+  "look object 001",
+  "look saw",
+  "add comb",
+  "add object 001",
+  "remove saw",
+  "remove object 001",
+  "vouch object 001 has no part 1",
+  "retract object 001 has part 1",
+  "answer object 000",
+  "answer object 001",
+  "answer object 002",
+  "answer saw",
+  "answer yeti",
+]
+
+test "nothing that's said depends on a password's hash, or on the answer to an open riddle" {
+  for player in ["ann", "bo", "witness-1-0"] {
+    for typed in lines_to_try {
+      said = told(game_with_secrets("one hash", 1), player, typed)
+      expect said == told(game_with_secrets("another hash", 1), player, typed)
+
+      // Ann learns the answer only by naming it or giving up, since she has a guess to spare.
+      may_learn =
+        player == "ann" and typed[..] is "answer object 000" | "answer object 001" | "give up"
+      expect may_learn == (said != told(game_with_secrets("one hash", 0), player, typed))
+    }
+  }
 }
