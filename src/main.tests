@@ -137,6 +137,24 @@ test "a fact is confirmed only while two more players are for it than against it
   })
 }
 
+test "witnesses who speak at once each keep their own voice" {
+  with_server(() => {
+    for name in ["ann", "bo", "cy", "di"] { join(name) }
+    expect act("ann", "add dog")
+      and act("ann", "vouch dog can eat")
+      and act("bo", "vouch dog cannot eat")
+    lines = [
+      ("ann", "retract dog can eat"),
+      ("bo", "vouch dog can eat"),
+      ("cy", "vouch dog can eat"),
+      ("di", "vouch dog can eat"),
+    ]
+    accepted = simulate(only: [], () => tasks.map(lines, ((name, line)) => act(name, line)))
+    expect accepted.all(it => it)
+    expect say("ann", "look dog").ends_with("\n  Confirmed: dog can eat (3 for, 0 against).")
+  })
+}
+
 test "a name or a fact may have a verb in it" {
   with_server(() => {
     join("ann")
@@ -399,6 +417,34 @@ test "answering on two connections at once earns one passage" {
   })
 }
 
+test "guessing on three connections at once gives two guesses" {
+  with_server(() => {
+    stock_museum()
+    _ = approach("tia")
+    for on in ["second", "third"] { _ = log_in(on, "tia") }
+    replies =
+      simulate(only: [], () => tasks.map(["tia", "second", "third"], on => say(on, "answer dog")))
+    expect replies.sorted() == [
+      "! You have no riddle. To get one, type: wait",
+      "No: dog can eat. The answer was comb. She turns you away.",
+      "No: dog can eat. You have one more guess.",
+    ]
+  })
+}
+
+test "nobody can answer or give up another traveler's riddle" {
+  with_server(() => {
+    stock_museum()
+    join("cy")
+    _ = approach("tia")
+    for line in ["answer comb", "give up", "riddle"] {
+      expect say("cy", line).starts_with("! You have no riddle.")
+    }
+
+    expect say("tia", "answer comb") == comb_is_right
+  })
+}
+
 // ## Scores
 
 test "a riddle earns one credit for each player that it relied on" {
@@ -459,6 +505,20 @@ test "whatever fails, an answer earns its passage once, and a confirmed one is k
     expect not (is_open and reply == comb_is_right)
     if is_open { expect say("tia again", "answer comb") == comb_is_right }
     expect say("tia again", "scores").ends_with("You have 1 passage and 0 credit.")
+  })
+}
+
+test "whatever fails, a guess that she called wrong isn't given back" {
+  with_server(() => {
+    stock_museum()
+    _ = approach("tia")
+    reply = simulate(() => say("tia", "answer dog"))
+
+    power_loss()
+    start([])
+    expect log_in("tia again", "tia").contains(comb_riddle)
+    is_last_guess = say("tia again", "answer spoon").ends_with("She turns you away.")
+    expect is_last_guess or not reply.contains("No:")
   })
 }
 
