@@ -213,6 +213,12 @@ pub fn State.guess(edit self, name: PlayerName, object: ObjectName, now: Moment)
         and exhibit.first_revision <= trial.museum_revision)
   }
 
+  // One that counts is used up.
+  claim if succeeds and (old self).trial_of(name) is some(trial) and not is_right {
+    @trial_of(name)
+      == if trial.is_last_guess { none } else { some(Trial { ..trial, is_last_guess: true }) }
+  }
+
   claim if fails { identical(self, old self) }
 
   var player = @player(name)
