@@ -63,7 +63,6 @@ pub fn Catalog.new(museum: Museum) -> Catalog {
   names = museum.object_names()
   var catalog = Catalog { names, confirmed: List.filled(names.size, List<Size>()) }
   for object, name in names {
-    invariant catalog.names == names
     invariant every i in 0..names.size {
       every about: Trait, holds: Bool {
         catalog.knows(i, about, holds)
