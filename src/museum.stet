@@ -166,7 +166,18 @@ pub fn Museum.facts_about(self, object: ObjectName) -> List<(Trait, Fact)> {
   }
 
   if not @objects.has(object) { fail Refusal.no_such_object }
-  @facts.all().under(object).to_list().map(((key, fact)) => (key.1, fact))
+
+  // Every vouch comes here, so the facts are moved. `map` would copy each a second time.
+  rows = @facts.all().under(object).to_list()
+  spec pairs = rows.map(((key, fact)) => (key.1, fact))
+  var label = List<(Trait, Fact)>()
+  for at, ((_, about), fact) in take rows {
+    invariant identical(label[..], pairs[..at])
+
+    label.push((about, fact))
+  }
+
+  label
 }
 
 pub spec fn Museum.worded(self, object: ObjectName, clue: Clue) -> WordedClue {
