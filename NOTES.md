@@ -13,6 +13,9 @@
   compares the riddles of five random objects, or more if they have none, and in a large museum
   takes the best that a bounded search finds.
 - **Can one person be two witnesses?** Yes, with two accounts, since anyone may join.
+- **Can one fact sound like two, or like a denial?** Yes. She reads only a fact's opening words, so
+  "has fur and four legs" is one clue, though half of it may be unnecessary, and "is never wet" is
+  unrelated to "is wet". The rules below are about facts as their witnesses worded them.
 
 ## Rules that must always hold
 1. My riddle fits exactly one object in the museum as it stood when I was asked.
@@ -22,6 +25,11 @@
 5. I pass the gate if I name the answer, and only then, and once for each riddle.
 6. What I was told I've earned is never lost.
 7. The notebook lists exactly the pairs of objects that no confirmed fact tells apart.
+8. The riddle that I hear says exactly its clues, each the right way round.
+9. My riddle stays as it was asked until I solve it or am turned away, and a used guess stays used.
+10. Nobody else changes what I've vouched for, except by removing an object with no confirmed facts.
+11. The museum's revision rises whenever an object or a confirmed fact comes or goes.
+12. No reply gives away a password's hash, or tells the answer to a riddle that's still open.
 
 ## Other rules
 - A museum of fewer than two objects has no riddles.

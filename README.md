@@ -50,27 +50,53 @@ Everything but the line at the gate is saved in the data folder. The connection 
 don't use a password that matters. NOTES.md has the finer rules.
 
 ## What's proved
-- A fact is confirmed exactly when two more players are for it than against it, or the reverse.
-- The function that hands out riddles only hands out a fair one. In the museum at that moment, each
-  clue is confirmed of the answer, every other object is contradicted by a confirmed fact, and
-  without any one clue some other object wouldn't be. So however the unknown facts turn out, no other
-  object fits. This holds because each riddle that the search proposes is checked, and the check is
-  proved to accept exactly the fair ones.
-- That function refuses a set of clues that's in her archive, whatever its order or answer, and adds
-  each set that it accepts.
-- A guess earns one passage if it's the riddle's answer, which ends the riddle, and none otherwise.
+The proofs take the store's word that it keeps rows as it's told, and say nothing of a call that
+panics. They begin once a line has been read as a command from a signed-in player.
 
-## What's checked on every change
-Nothing is saved if it would give a traveler a riddle that's unfair, used or unrecorded, alter the
-archive's old entries, or lower anyone's passages or credit.
+**Of every change that's saved,** whichever code makes it. These are checked at each save too.
+- A riddle that's handed out is fair. In the museum at that moment, each clue is confirmed of the
+  answer, every other object is contradicted by a confirmed fact, and without any one clue some
+  other object wouldn't be. So however the unknown facts turn out, no other object fits. This holds
+  because each riddle that the search proposes is checked, and the check is proved to accept exactly
+  the fair ones. The search isn't proved.
+- Its set of clues wasn't in her archive, in any order or for any answer, and now is. No entry there
+  is ever altered or lost. It goes to just one traveler, who starts with two guesses.
+- An open riddle keeps its clues, text and answer, and never gets a guess back. It ends only with a
+  passage, or with its traveler being turned away.
+- Passages rise only by one, as a riddle ends. Nobody's passages or credit fall.
+- The museum's revision never falls, and rises whenever an object or a confirmed fact comes or goes.
+  A new object is dated later than every earlier revision.
+
+**Of commands and replies:**
+- A player earns a passage exactly when they answer their own riddle with its answer, and no other
+  code can award one. No command touches another player's riddle. A wrong guess is used up if the
+  object has been in the museum since the riddle was asked, and is otherwise refused.
+- A fact is confirmed exactly when two more players are for it than against it, or the reverse.
+- Vouching or retracting changes that player's voice on one fact that the line can be read as, and
+  no other voice. No other command changes another player's voice, except that removing an object
+  takes all of its facts, none of which is confirmed. Which reading is meant is only tested.
+- A fair, new riddle that she proposes is always asked if someone is waiting.
+- A riddle's text is one clause for each checked clue, affirmed or denied as the clue is. That text
+  is the reply to `riddle`, and is in the news for a connection that hasn't heard it. The proof takes
+  a fact's own words and article as they were saved, and stops before the socket.
+- The pairs that are picked for the notebook's pages are those that no confirmed fact tells apart,
+  each once, 15 to a page. Printing them, and her question about each, is only tested.
+
+## What's checked, but not proved
+- Before a riddle is saved, separate code reads its text as a traveler would. Nothing is saved unless
+  that gives exactly its clues.
+- The compiler refuses any use of a password's hash outside players.stet, except to check a login.
 
 ## What's only tested
 - Against a plain model: that she finds a riddle whenever one is left, which ones she prefers, and
-  that the notebook has exactly the right pairs.
-- With simulated crashes, bad disks and races: that a riddle isn't lost or repeated, and that a
-  passage is kept and earned once.
-- By examples: reading commands, the wording of riddles, signing in, the order of the line, who gets
-  credit, removing objects and the limits.
+  every line of the notebook, in museums of up to 130 objects.
+- With simulated crashes, bad disks and races: that a riddle isn't lost or repeated, that a passage
+  is kept and earned once, that a wrong guess stays used, and that no voice is lost.
+- By changing a secret: that replies don't depend on a password's hash, or give away the answer to
+  a riddle that's still open.
+- By examples: reading commands, that facts which players can type pass the check of a riddle's
+  text, signing in, the order of the line, that a stumped sphinx wakes at a new revision, who gets
+  credit, who may remove an object, and the limits.
 
 test/play.py plays the built server with a crowd. slow/largest.sh does that in the largest museum,
 of 300,000 facts, where a riddle or the notebook takes about 0.1 s and the server about 120 MB.
@@ -81,4 +107,4 @@ of 300,000 facts, where a riddle or the notebook takes about 0.1 s and the serve
   **wording** reply to them.
 - **state** is the saved game, made of **museum**, **facts**, **players**, **line** and **archive**.
 - **sphinx** runs in the background. She searches a **catalog** with **compose**, and **riddles**
-  decides whether the result is fair.
+  decides whether the result is fair. **hearing** checks its text.
