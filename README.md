@@ -68,9 +68,10 @@ panics. They begin once a line has been read as a command from a signed-in playe
   A new object is dated later than every earlier revision.
 
 **Of commands and replies:**
-- A player earns a passage exactly when they answer their own riddle with its answer, and no other
-  code can award one. No command touches another player's riddle. A wrong guess is used up if the
-  object has been in the museum since the riddle was asked, and is otherwise refused.
+- A player earns a passage exactly when they answer their own riddle with its answer, and only a
+  command can call the method that awards one. No command touches another player's riddle. A wrong
+  guess is used up if the object has been in the museum since the riddle was asked, and is otherwise
+  refused.
 - A fact is confirmed exactly when two more players are for it than against it, or the reverse.
 - Vouching or retracting changes that player's voice on one fact that the line can be read as, and
   no other voice. No other command changes another player's voice, except that removing an object
