@@ -199,6 +199,19 @@ fn confirm(statements: [Str]) {
   }
 }
 
+test "one player can't dispute what others confirmed, and then remove the object" {
+  with_server(() => {
+    for name in ["ann", "bo", "eve"] { join(name) }
+    _ = say("ann", "add comb")
+    confirm(["comb has teeth"])
+    wait(10m)
+
+    expect act("eve", "vouch comb has no teeth")
+    expect say("eve", "remove comb").starts_with("! Other players agree")
+    expect say("ann", "look comb").contains("comb has teeth (2 for, 1 against")
+  })
+}
+
 test "the notebook lists two objects until a confirmed fact sets them apart" {
   with_server(() => {
     join("ann")
