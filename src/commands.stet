@@ -45,6 +45,17 @@ pub fn run(
     }
   }
 
+  // Whatever a player has said of a fact, they can't erase it if the other witnesses confirm it.
+  claim if succeeds {
+    every object: ObjectName, about: Trait, other: PlayerName {
+      if other != player
+          and old state.museum.facts.row((object, about)) is some(fact)
+          and fact.stands_without(player) {
+        state.museum.voice(object, about, other) == fact.voices.get(other)
+      }
+    }
+  }
+
   // A player passes the gate if they name their own riddle's answer, and nobody passes otherwise.
   claim every name: PlayerName {
     spec is_solver = name == player

@@ -24,6 +24,14 @@ pub spec fn Fact.confirmed(self) -> Bool? {
   if yes >= no + 2 { some(true) } else if no >= yes + 2 { some(false) } else { none }
 }
 
+// Whether the other witnesses would confirm the trait or its denial, if this player had never
+// spoken.
+pub spec fn Fact.stands_without(self, player: PlayerName) -> Bool {
+  yes = @voices.count((_, voice) => voice) - Int(@voices.get(player) == true)
+  no = @voices.count((_, voice) => not voice) - Int(@voices.get(player) == false)
+  yes >= no + 2 or no >= yes + 2
+}
+
 // Whether the trait is confirmed to hold, or confirmed not to. It's none while that's unknown.
 pub fn Fact.verdict(self) -> Bool? {
   claim result == @confirmed()
