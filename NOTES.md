@@ -28,6 +28,7 @@
 8. The riddle that I hear says exactly its clues, each the right way round.
 9. My riddle stays as it was asked until I solve it or am turned away, and a used guess stays used.
 10. Nobody else changes what I've vouched for, except by removing an object with no confirmed facts.
+    No one player can erase a fact that the others confirm, even by disputing it first.
 11. The museum's revision rises whenever an object or a confirmed fact comes or goes.
 12. No reply gives away a password's hash, or tells the answer to a riddle that's still open.
 
@@ -39,7 +40,8 @@
 - Objects and facts are up to 40 ASCII letters, digits, spaces, hyphens and apostrophes. Case, and
   an article before an object's name, are ignored. If a statement could be about two objects, as in
   "tin can has a lid", it's about the one with the longer name.
-- An object with no confirmed facts may be removed by its donor, or after ten minutes by anyone.
+- An object with no confirmed facts may be removed by its donor, or after ten minutes by anyone, but
+  not by a player whose own voice is all that keeps one of its facts from being confirmed.
 - When she has no riddle left, those in line are told once, and keep their places. She says so only
   after a complete search, however long that takes.
 - A place in line ends with the connection that took it. A riddle has no time limit, and waits for a

@@ -43,6 +43,15 @@ pub fn Fact.verdict(self) -> Bool? {
   if lead.abs() >= lead_to_confirm { lead > 0 } else { none }
 }
 
+// What the verdict would be if this player retracted.
+pub fn Fact.verdict_without(self, player: PlayerName) -> Bool? {
+  claim (result is not none) == @stands_without(player)
+
+  var others = copy self
+  others.retract(player)
+  others.verdict()
+}
+
 pub fn Fact.vouch(edit self, witness: PlayerName, holds: Bool, article: Text?) {
   @voices[witness] = holds
   if @article is none and holds { @article = article }

@@ -209,6 +209,10 @@ test "one player can't dispute what others confirmed, and then remove the object
     expect act("eve", "vouch comb has no teeth")
     expect say("eve", "remove comb").starts_with("! Other players agree")
     expect say("ann", "look comb").contains("comb has teeth (2 for, 1 against")
+
+    // A prank that has two witnesses can still be cleared out, by two players.
+    join("cy")
+    expect say("cy", "remove comb") == "Removed comb."
   })
 }
 
@@ -329,7 +333,9 @@ test "a stumped sphinx wakes when an object goes, or when a retraction confirms 
     confirm(["saw has teeth"])
     expect approach("tia") == needs_material
 
-    expect act("cy", each("remove saw", "retract saw has no teeth"))
+    wait(10m)
+    (name, line) = each(("ann", "remove saw"), ("cy", "retract saw has no teeth"))
+    expect act(name, line)
     expect hear("tia").starts_with("* Riddle 1:")
   })
 }

@@ -107,9 +107,28 @@ pub fn Museum.remove(edit self, name: ObjectName, player: PlayerName, now: Momen
     @confirmed(object, about) == (old self).confirmed(object, about)
   }
 
+  // It goes exactly when no fact about it is confirmed, with this player's voice or without, and
+  // it's theirs or is ten minutes old.
+  spec is_blank = every about: Trait {
+    if old @facts.row((name, about)) is some(fact) {
+      fact.confirmed() is none and not fact.stands_without(player)
+    }
+  }
+
+  claim succeeds
+    == (is_blank
+      and old @objects.row(name) is some(given)
+      and (given.donor == player or now >= given.added_at + 10m))
+
   exhibit = @objects.get(name) else fail Refusal.no_such_object
   label = @facts_about(name)
   if label.any(((_, fact)) => fact.verdict() is not none) { fail Refusal.object_described }
+
+  // One voice can unsettle a fact, but mustn't be enough to erase it.
+  if label.any(((_, fact)) => fact.verdict_without(player) is not none) {
+    fail Refusal.others_agree
+  }
+
   if player != exhibit.donor and now < exhibit.added_at + time_to_describe {
     fail Refusal.object_too_new
   }

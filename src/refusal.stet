@@ -17,6 +17,7 @@ pub table Refusal    | message: Str {
   too_many_facts     | "That object's label has no room for a new fact."
   too_many_vouches   | "You've vouched for as many facts about that object as one player may."
   object_described   | "An object stays while it has a confirmed fact."
+  others_agree       | "Other players agree on a fact about it, so you can't remove it on your own."
   object_too_new     | "Only its donor may remove an object in its first ten minutes."
   no_such_page       | "Her notebook has no such page."
   already_waiting    | "You're already in line."
