@@ -137,6 +137,18 @@ test "a fact is confirmed only while two more players are for it than against it
   })
 }
 
+test "a later witness can't reword what others vouched for" {
+  with_server(() => {
+    for name in ["ann", "bo", "eve"] { join(name) }
+    _ = say("ann", "add desert")
+    confirm(["desert has little water"])
+    for verb in ["vouch", "retract"] {
+      expect act("eve", "{verb} desert has a little water")
+      expect say("ann", "look desert").contains("Confirmed: desert has little water")
+    }
+  })
+}
+
 test "witnesses who speak at once each keep their own voice" {
   with_server(() => {
     for name in ["ann", "bo", "cy", "di"] { join(name) }
