@@ -56,6 +56,15 @@ pub fn run(
     }
   }
 
+  // A fact keeps its wording for as long as another player affirms it.
+  claim if succeeds {
+    every object: ObjectName, clue: Clue, other: PlayerName {
+      if other != player and state.museum.voice(object, clue.about, other) == true {
+        state.museum.worded(object, clue) == old state.museum.worded(object, clue)
+      }
+    }
+  }
+
   // A player passes the gate if they name their own riddle's answer, and nobody passes otherwise.
   claim every name: PlayerName {
     spec is_solver = name == player
