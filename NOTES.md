@@ -36,7 +36,7 @@
 - A museum of fewer than two objects has no riddles.
 - A player has one voice on each fact. Vouching for its opposite replaces that voice.
 - "has a tail" and "has tail" are one fact, but "is an orange" and "is orange" are two. She knows no
-  synonyms or plurals.
+  synonyms or plurals. A fact's article is set by whoever affirms it while nobody else does.
 - Objects and facts are up to 40 ASCII letters, digits, spaces, hyphens and apostrophes. Case, and
   an article before an object's name, are ignored. If a statement could be about two objects, as in
   "tin can has a lid", it's about the one with the longer name.

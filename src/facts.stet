@@ -6,7 +6,7 @@ pub type Fact {
   // Whether each witness says that the trait holds. A player has one voice, however often they
   // vouch.
   pub readonly voices: Map<PlayerName, Bool> = Map(),
-  pub readonly article: Text? = none,  // as the first witness to use one worded it
+  pub readonly article: Text? = none,  // from the last witness to affirm it alone
 }
 
 pub Fact is store.Row
@@ -52,9 +52,11 @@ pub fn Fact.verdict_without(self, player: PlayerName) -> Bool? {
   others.verdict()
 }
 
+// An article can change the meaning, as in "has a little water", so a witness words a fact only
+// while nobody else affirms it.
 pub fn Fact.vouch(edit self, witness: PlayerName, holds: Bool, article: Text?) {
+  if holds and not @voices.any((other, voice) => voice and other != witness) { @article = article }
   @voices[witness] = holds
-  if @article is none and holds { @article = article }
 }
 
 pub fn Fact.retract(edit self, witness: PlayerName) { @voices.swap_remove(witness) }

@@ -149,6 +149,16 @@ test "a later witness can't reword what others vouched for" {
   })
 }
 
+test "a fact's wording can be corrected once nobody else affirms it" {
+  with_server(() => {
+    for name in ["ann", "bo"] { join(name) }
+    expect act("ann", "add dog") and act("ann", "vouch dog has an tail")
+    expect say("ann", "vouch dog has the tail").contains("dog has the tail")
+    expect act("ann", "vouch dog has no tail")
+    expect say("bo", "vouch dog has a tail").contains("dog has a tail")
+  })
+}
+
 test "witnesses who speak at once each keep their own voice" {
   with_server(() => {
     for name in ["ann", "bo", "cy", "di"] { join(name) }
