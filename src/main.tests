@@ -193,6 +193,16 @@ test "a name or a fact may have a verb in it" {
   })
 }
 
+test "a fact can be retracted after an object with a longer name is added" {
+  with_server(() => {
+    join("ann")
+    expect act("ann", "add trash") and act("ann", "vouch trash can has a lid")
+    expect act("ann", "add trash can")
+    expect say("ann", "retract trash can has a lid") == "Retracted."
+    expect say("ann", "look trash").contains("Nothing is known.")
+  })
+}
+
 test "an object with no confirmed facts can be removed by its donor, and later by anyone" {
   with_server(() => {
     join("ann")
