@@ -36,6 +36,13 @@ pub fn run(
     }
   }
 
+  // A player can always take back what they said, whatever else the line might mean by now.
+  claim if command is :retract(readings) {
+    succeeds == any it in readings {
+      (old state).museum.voice(it.object, it.said.clue.about, player) == it.said.clue.holds
+    }
+  }
+
   // No command speaks for another player, or silences them unless it removes the object.
   claim if succeeds {
     every object: ObjectName, about: Trait, other: PlayerName {
