@@ -39,7 +39,8 @@
   synonyms or plurals. A fact's article is set by whoever affirms it while nobody else does.
 - Objects and facts are up to 40 ASCII letters, digits, spaces, hyphens and apostrophes. Case, and
   an article before an object's name, are ignored. If a statement could be about two objects, as in
-  "tin can has a lid", it's about the one with the longer name.
+  "tin can has a lid", it's about the one with the longer name. A retraction considers only what
+  its player has vouched for.
 - An object with no confirmed facts may be removed by its donor, or after ten minutes by anyone, but
   not by a player whose own voice is all that keeps one of its facts from being confirmed.
 - When she has no riddle left, those in line are told once, and keep their places. She says so only

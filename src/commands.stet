@@ -107,7 +107,10 @@ pub fn run(
       "Noted. {wording.fact(statement.object, statement.said.clue.about, fact)}"
     }
     :retract(readings) => {
-      statement = intended(state.museum, readings)
+      // An object that was added since they vouched may have given their words another reading.
+      statement = readings.last_where(
+        it => state.museum.has_vouched(it.object, it.said.clue, player)
+      ) else intended(state.museum, readings)
       fact = state.museum.retract(statement.object, statement.said.clue, player)
       if fact.voices.is_empty() { return "Retracted." }
       "Retracted. {wording.fact(statement.object, statement.said.clue.about, fact)}"

@@ -197,9 +197,11 @@ test "a fact can be retracted after an object with a longer name is added" {
   with_server(() => {
     join("ann")
     expect act("ann", "add trash") and act("ann", "vouch trash can has a lid")
-    expect act("ann", "add trash can")
-    expect say("ann", "retract trash can has a lid") == "Retracted."
-    expect say("ann", "look trash").contains("Nothing is known.")
+    expect act("ann", "add trash can") and act("ann", "vouch trash can has a lid")
+    for object in ["trash can", "trash"] {
+      expect say("ann", "retract trash can has a lid") == "Retracted."
+      expect say("ann", "look {object}").contains("Nothing is known.")
+    }
   })
 }
 

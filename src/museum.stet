@@ -244,6 +244,10 @@ pub fn Museum.vouch(edit self, object: ObjectName, said: WordedClue, witness: Pl
   fact
 }
 
+pub fn Museum.has_vouched(self, object: ObjectName, said: Clue, witness: PlayerName) -> Bool {
+  @facts.get((object, said.about)) is some(fact) and fact.voices.get(witness) == said.holds
+}
+
 // Takes back what the witness said. Returns the fact.
 pub fn Museum.retract(edit self, object: ObjectName, said: Clue, witness: PlayerName) -> Fact {
   claim @is_revised_from(old self)
