@@ -60,6 +60,14 @@ test "a bad name or a weak password can be corrected" {
   })
 }
 
+test "a player who joined with a line of 256 bytes can log in" {
+  with_server(() => {
+    long = "x".repeat(256 - "join ann ".size)
+    expect arrive("ann", "join ann {long}").starts_with("Welcome, ann.")
+    expect arrive("back", "login ann {long}").starts_with("Welcome, ann.")
+  })
+}
+
 test "a stranger's line that isn't a command closes the connection" {
   with_server(() => {
     expect arrive("robot", "EHLO x\njoin ann {password}").starts_with("! She doesn't talk")
