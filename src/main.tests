@@ -68,6 +68,16 @@ test "a player who joined with a line of 256 bytes can log in" {
   })
 }
 
+test "at any length, a player can log in exactly if they were able to join" {
+  with_server(() => {
+    name = "n".repeat(each(1, 20))
+    ending = each("", "\r")
+    typed = "{name} ".pad_end(each(249..=254), 'x') + ending
+    has_joined = arrive("first", "join {typed}").starts_with("Welcome")
+    expect arrive("back", "login {typed}").starts_with("Welcome") == has_joined
+  })
+}
+
 test "a stranger's line that isn't a command closes the connection" {
   with_server(() => {
     expect arrive("robot", "EHLO x\njoin ann {password}").starts_with("! She doesn't talk")
