@@ -56,5 +56,6 @@
   side of a confirmed fact about one of its clues, for any object.
 - Before sign-in, a failed login, a line that isn't a command or five minutes of silence closes the
   connection.
-- The limits are 256 bytes a line, 10,000 players, 200 attempts to join an hour from one address,
-  1,000 objects, of which 100 from one donor, and 300 facts an object, of which 100 for one witness.
+- The limits are 256 bytes a line (257 before sign-in), 250 bytes for a name and password together,
+  10,000 players, 200 attempts to join an hour from one address, 1,000 objects, of which 100 from
+  one donor, and 300 facts an object, of which 100 for one witness.

@@ -2,6 +2,7 @@
 pub table Refusal    | message: Str {
   bad_name           | "A name is 1 to 20 letters, digits or hyphens."
   bad_password       | "A password needs at least 8 characters, and mustn't be a common one."
+  password_too_long  | "That password is too long."
   name_taken         | "That name is taken. If it's yours, type: login NAME PASSWORD"
   wrong_password     | "That name and password don't match."
   too_many_players   | "The road is full, and can take no new players."

@@ -8,7 +8,8 @@ import ./refusal { Refusal }
 import ./state { change, database }
 import ./words { PlayerName }
 
-const max_line_size = 256
+// A line of 256 bytes can join, and "login" is a letter longer.
+const max_line_size = 257
 const joins = rate.Rate { name: "joins", n: 200, per: 1h }
 
 const instructions = "Type: join NAME PASSWORD, or if you've been here before: login NAME PASSWORD"
@@ -50,6 +51,7 @@ fn first_word(text: Str) -> (Str, Str) {
 
 fn join(connection: listener.Connection, typed_name: Str, password: Str) -> PlayerName {
   name = PlayerName.of(typed_name.lower_ascii()) else fail Refusal.bad_name
+  if "login {name} {password}".size > max_line_size { fail Refusal.password_too_long }
   if not rate.spend(joins, "{connection.source()}", 1) { fail Refusal.too_many_attempts }
   hash = account.check_and_hash(
     password,
