@@ -88,3 +88,22 @@ test "a riddle with three denials waits until the others are used" {
 test "an object that nobody has described might be the answer to anything" {
   expect ask_all(worlds.drawn(["yn", "ny", "??"]), 0, usual_effort).is_empty()
 }
+
+// ## Dead ends
+
+// Only the first object can be an answer. It has every trait, and each rival lacks a few. The
+// search begins with traits 0 and 1, and picks one of `width` traits for each of `depth` more
+// rivals. Only then does it meet a rival that can't be ruled out without making 0 or 1 unnecessary.
+fn world_with_dead_end(depth: Int, width: Int) -> World {
+  group = List.filled_by(depth + 2, at => List.filled_by(width, i => 2 + at * width + i))
+  (first, second) = (group[0][1..], group[1][1..])
+  var rivals: List<List<Int>> = [[0] + first, [1] + second]
+  rivals.extend(group[2..])
+  rivals.append([first + second, [0] + group[2], [1] + group[2]])
+  worlds.with_rivals_lacking(rivals)
+}
+
+test "a dead end with billions of branches doesn't keep her from a riddle" {
+  museum = worlds.museum_of(world_with_dead_end(22, 3))
+  expect compose(museum, Archive(), 0, usual_effort) is :found(_)
+}

@@ -24,6 +24,17 @@ pub fn drawn(rows: [Str]) -> World {
   }))
 }
 
+// The first object has every trait. All that's known of each other is that it lacks those listed.
+pub fn with_rivals_lacking(rivals: [List<Int>]) -> World {
+  traits = (rivals.flatten().max() else panic("no traits")) + 1
+  var world: World = [List.filled(traits, Said.yes)]
+  for lacks in rivals {
+    world.push(List.filled_by(traits, at => if lacks.has(at) { Said.no } else { Said.nothing }))
+  }
+
+  world
+}
+
 // Up to six objects and seven traits, most of them confirmed.
 pub fn random_world(seed: u64) -> World {
   var rng = random.new(seed)
