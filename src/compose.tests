@@ -107,3 +107,23 @@ test "a dead end with billions of branches doesn't keep her from a riddle" {
   museum = worlds.museum_of(world_with_dead_end(22, 3))
   expect compose(museum, Archive(), 0, usual_effort) is :found(_)
 }
+
+test "if she can tell an object from all the others, her first search finds a riddle" (seed: u64) {
+  var rng = random.new(seed)
+  size = rng.between(1, 25)
+  width = rng.between(2, 4)
+  world = if rng.chance(0.5) {
+    world_with_dead_end(size, width)
+  } else {
+    worlds.world_of_size(edit rng, size + 1, 5 * width)
+  }
+
+  museum = worlds.museum_of(world)
+  confused = worlds.confused_pairs(world)
+  outcome = compose(museum, Archive(), seed, usual_effort)
+  if any object in 0..world.size { confused.all(((a, b)) => a != object and b != object) } {
+    expect outcome is :found(riddle) and riddles.is_fair(museum, riddle)
+  } else {
+    expect outcome is :none_left
+  }
+}
