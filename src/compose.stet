@@ -2,7 +2,8 @@
 //
 // A riddle is a minimal set of clues that rules out every rival of its answer, which is a minimal
 // hitting set. This lists those as Murakami and Uno's MMCS does, and skips each branch that can't
-// beat the best riddle so far.
+// beat the best riddle so far. That can spend all its steps in one dead end, so if it runs out with
+// nothing to show, she whittles riddles at random instead.
 import bitset { BitSet }
 import random
 import ./archive { Archive }
@@ -18,7 +19,8 @@ const comfortable_denials = 2
 // She compares the riddles of a few objects and not of all, or one object would always win.
 const shortlist_size = 5
 
-// The number of steps for each object that's nearly always plenty.
+// The number of steps for each object that's nearly always plenty. It's enough to whittle an object
+// with a full label.
 pub const usual_effort = 200_000
 
 pub type Outcome =
@@ -115,6 +117,24 @@ fn Search.consider(self, edit best: Best?, draft: Draft) {
   if not @archive.has(riddle) { best = Best { riddle, style: draft.style } }
 }
 
+// Starts with all the candidates, and drops each that isn't needed, in a random order. It never has
+// to turn back, and may end at any of the answer's riddles.
+fn Search.whittle(self, candidates: [Candidate], edit rng: random.Rng) -> Draft {
+  var untried = copy candidates, draft = Draft { rivals_left: @catalog.rivals(@answer) }
+  rng.shuffle(edit untried)
+  while untried.pop() is some(candidate) {
+    var left_to_it = copy draft.rivals_left
+    for other in untried {
+      left_to_it.remove_all(@catalog.columns[other.column].rules_out)
+    }
+
+    if left_to_it.is_empty() { continue }
+    draft = draft.adding(@catalog, candidate) else panic("a kept clue has a rival to itself")
+  }
+
+  draft
+}
+
 // Improves on `best` with a riddle for this answer, if it can. Returns whether it tried them all.
 fn search_answer(
   edit best: Best?,
@@ -122,6 +142,7 @@ fn search_answer(
   archive: Archive,
   answer: Size,
   effort: Int,
+  edit rng: random.Rng,
 ) -> Bool {
   var candidates = List<Candidate>(), ways_to_rule_out = List.filled(catalog.names.size, 0)
   for column in catalog.confirmed[answer] {
@@ -135,10 +156,21 @@ fn search_answer(
   hardest_first = rivals.list().sorted_by(rival => ways_to_rule_out[rival])
   var search = Search { catalog, archive, answer, hardest_first, steps_left: effort }
   search.finish(edit best, Draft { rivals_left: rivals }, candidates)
-  search.steps_left >= 0
+  if search.steps_left >= 0 { return true }
+
+  if best is none {
+    steps_to_whittle = (candidates.size + 1).pow(2)
+    for _ in 0..effort / steps_to_whittle {
+      draft = search.whittle(candidates, edit rng)
+      if beats(draft.style, best) { search.consider(edit best, draft) }
+    }
+  }
+
+  false
 }
 
-// Spends about `effort` steps at most on each object. The seed picks the shortlist.
+// Spends about `effort` steps at most on searching each object, and as many on whittling. The seed
+// picks the shortlist.
 pub fn compose(museum: Museum, archive: Archive, seed: u64, effort: Int) -> Outcome {
   catalog = Catalog(museum)
 
@@ -152,7 +184,9 @@ pub fn compose(museum: Museum, archive: Archive, seed: u64, effort: Int) -> Outc
   var best: Best? = none, tried_all = true
   for tried, answer in answers {
     if tried >= shortlist_size and best is not none { break }
-    if not search_answer(edit best, catalog, archive, answer, effort) { tried_all = false }
+    if not search_answer(edit best, catalog, archive, answer, effort, edit rng) {
+      tried_all = false
+    }
   }
 
   if best is some(winner) {

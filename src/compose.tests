@@ -69,9 +69,9 @@ test "she favors misleading riddles of up to five clues, but asks longer ones to
   for length in [5, 6, 12] {
     museum = worlds.museum_of(world_with_long_riddle(length))
     catalog = Catalog(museum)
-    var best: Best? = none
+    var best: Best? = none, rng = random.new(0)
     for answer in 0..=length {
-      expect search_answer(edit best, catalog, Archive(), answer, usual_effort)
+      expect search_answer(edit best, catalog, Archive(), answer, usual_effort, edit rng)
     }
 
     expect best?.riddle.clues.size == if length == 5 { 5 } else { 1 }
@@ -104,8 +104,12 @@ fn world_with_dead_end(depth: Int, width: Int) -> World {
 }
 
 test "a dead end with billions of branches doesn't keep her from a riddle" {
-  museum = worlds.museum_of(world_with_dead_end(22, 3))
-  expect compose(museum, Archive(), 0, usual_effort) is :found(_)
+  museum = worlds.museum_of(world_with_dead_end(each(22, 97), 3))  // 97 all but fills a label.
+  var archive = Archive()
+  for seed in 0..20 {
+    expect compose(museum, archive, u64(seed), usual_effort) is :found(riddle)
+      and archive.record(museum, riddle)
+  }
 }
 
 test "if she can tell an object from all the others, her first search finds a riddle" (seed: u64) {
