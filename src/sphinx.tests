@@ -1,19 +1,36 @@
 import system { FakeDisk }
 import server/saved_state
+import ./line { SessionId }
 import ./worlds
 
 with Fs, Disk, FileInfo, FileControl = FakeDisk.new()
 
+// Stocks a small museum, puts Ann in line, and returns a snapshot.
+fn open_the_gate() -> Frozen<State> {
+  change((state, _) => {
+    worlds.stock(edit state.museum, worlds.drawn(["yn", "yy", "nn"]))
+    state.line.join("ann", SessionId(0))
+  })
+
+  database.state()
+}
+
 test "when a search runs out of steps, she tries harder, unless the museum has changed" {
   with saved_state.Store = database.open_in("data", saved_state.Options {}) {
-    change((state, _) => worlds.stock(edit state.museum, worlds.drawn(["yn", "yy", "nn"])))
-
-    snapshot = database.state()
+    snapshot = open_the_gate()
     expect search(snapshot, 1) is :needs_effort
     expect think(snapshot, 1) is :found(_)
 
     change((state, now) => state.museum.add("saw", "ann", now))
     expect think(snapshot, 1) is :needs_effort
     expect think(database.state(), 1) is :none_left
+  }
+}
+
+test "she doesn't try harder once nobody is waiting" {
+  with saved_state.Store = database.open_in("data", saved_state.Options {}) {
+    snapshot = open_the_gate()
+    change((state, _) => state.line.leave("ann"))
+    expect think(snapshot, 1) is :needs_effort
   }
 }
