@@ -34,3 +34,20 @@ test "she doesn't try harder once nobody is waiting" {
     expect think(snapshot, 1) is :needs_effort
   }
 }
+
+test "whoever comes and goes, she tries harder exactly while someone is in line" {
+  with saved_state.Store = database.open_in("data", saved_state.Options {}) {
+    snapshot = open_the_gate()
+    change((state, _) => state.line.join("bo", SessionId(0)))
+    var is_anyone_left = false
+    for name in ["ann", "bo"] {
+      match each(0..3) {
+        0 => change((state, _) => state.line.leave(name))
+        1 => change((state, _) => state.line.end_session(name, SessionId(0)))
+        else => is_anyone_left = true
+      }
+    }
+
+    expect (think(snapshot, 1) is :found(_)) == is_anyone_left
+  }
+}
