@@ -42,8 +42,8 @@ fn take_turn(stumped_at: Int?) -> Int? {
   revision
 }
 
-// Searches harder and harder. She only stops without an answer if the museum changes, or if she's
-// canceled.
+// Searches harder and harder. She only stops without an answer if the search is no longer wanted,
+// or if she's canceled.
 fn think(snapshot: Frozen<State>, first_effort: Int) -> compose.Outcome {
   var effort = first_effort
 
@@ -51,16 +51,23 @@ fn think(snapshot: Frozen<State>, first_effort: Int) -> compose.Outcome {
   var outcome = search(snapshot, effort)
   revision = snapshot.museum.revision
   while outcome is :needs_effort
-      and database.state().museum.revision == revision
+      and is_search_wanted(database.state(), revision)
       and not tasks.is_canceled() {
     effort *= 4
     outcome = tasks.cancel_when(
       () => search(snapshot, effort),
-      () => { _ = wait_until(state => state.museum.revision != revision) },
+      () => {
+        _ = wait_until(state => not is_search_wanted(state, revision))
+      },
     )
   }
 
   outcome
+}
+
+// Whether anyone is waiting for a riddle from that revision of the museum.
+fn is_search_wanted(state: State, revision: Int) -> Bool {
+  state.line.size() > 0 and state.museum.revision == revision
 }
 
 fn search(snapshot: Frozen<State>, effort: Int) -> compose.Outcome {
