@@ -86,6 +86,21 @@ pub fn run(
     }
   }
 
+  // A wrong guess is used up if the object has been here since the riddle was asked, and is
+  // otherwise refused.
+  claim if command is :answer(object)
+      and (old state).trial_of(player) is some(trial)
+      and trial.riddle.answer != object {
+    if (old state).museum.objects.row(object) is some(exhibit)
+        and exhibit.first_revision <= trial.museum_revision {
+      succeeds
+        and state.trial_of(player)?.is_last_guess
+          == if trial.is_last_guess { none } else { some(true) }
+    } else {
+      fails
+    }
+  }
+
   // Only a player's own guess or surrender touches their riddle.
   claim every name: PlayerName {
     state.trial_of(name) == (old state).trial_of(name)
