@@ -1,6 +1,21 @@
 # Notes
 
 ## Open questions about the spec
+- **Should there be a limit on how fast one player uses riddles?** There's none for a solver, and
+  every riddle stays in memory for good. One script asked 10,000 long ones in 90 s, at 4 KB each.
+  That filled a server limited to 64 MB, which then refused `wait` and logins. A pause between
+  riddles would slow that. Keeping the archive on disk would move the limit there, but that's
+  experimental in Stet, can't simply be undone, and gives the proof of rule 4 less to go on.
+- **Should anyone be able to stop a prankster?** Nobody can. One player can hold up all riddles by
+  adding an object, and removing and adding it again before its ten minutes are up. Three accounts
+  can fill an object's label with junk. Wrong passwords for a name delay its owner's login too. A
+  moderator, or leaving an object out of the museum until it has a confirmed fact, would help.
+- **May she give up a search?** Here she doesn't. Once the riddles of a contrived museum of 32
+  objects are all asked, making sure of that takes a billion branches. Those in line hear nothing
+  meanwhile, and a core is busy. With a time limit, she might ask for material while a riddle is left.
+- **Should credit wait until a riddle ends?** Here it comes as the riddle is asked, so the news or
+  `scores` can show who gave its answer. That's a hint, and tells a traveler the answer if all that
+  they've contributed is that object. Waiting would give no credit for a riddle that's abandoned.
 - **When is a fact confirmed?** Here, when two more players vouch for it than against it.
 - **Does an object with unknown facts "fit" a riddle?** Here it might, so it has to be ruled out by
   a confirmed fact. A newly added object therefore stops all riddles until players describe it.
@@ -12,10 +27,17 @@
   Among those, she wants the weakest clue to be confirmed of as many wrong answers as possible. She
   compares the riddles of five random objects, or more if they have none, and in a large museum
   takes the best that a bounded search finds.
-- **Can one person be two witnesses?** Yes, with two accounts, since anyone may join.
+- **Can one person be two witnesses?** Yes, with two accounts, since anyone may join. They can
+  then confirm anything, or dispute an object's facts with one account and remove it with the other.
+  Invitations would prevent that.
 - **Can one fact sound like two, or like a denial?** Yes. She reads only a fact's opening words, so
   "has fur and four legs" is one clue, though half of it may be unnecessary, and "is never wet" is
-  unrelated to "is wet". The rules below are about facts as their witnesses worded them.
+  unrelated to "is wet". So "has fur and legs" and "has legs and fur" can both be asked, and "doesn't
+  have any wings" becomes "has no any wings". She could refuse words such as "and", "never" and
+  "any", at the cost of "is black and white". The rules below are about facts as they were worded.
+- **Should she ask what an unclear statement means?** Here she picks. If someone adds "dog can", then
+  "vouch dog can have puppies" is about that, and not the dog. And whoever affirms a fact first sets
+  its article, so a later "has little water" counts for their "has a little water".
 
 ## Rules that must always hold
 1. My riddle fits exactly one object in the museum as it stood when I was asked.
@@ -30,7 +52,8 @@
 10. Nobody else changes what I've vouched for, except by removing an object with no confirmed facts.
     No one player can erase a fact that the others confirm, even by disputing it first.
 11. The museum's revision rises whenever an object or a confirmed fact comes or goes.
-12. No reply gives away a password's hash, or tells the answer to a riddle that's still open.
+12. No reply gives away a password's hash, or tells the answer to a riddle that's still open, apart
+    from the hint that credit gives.
 
 ## Other rules
 - A museum of fewer than two objects has no riddles.

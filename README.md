@@ -75,7 +75,10 @@ panics. They begin once a line has been read as a command from a signed-in playe
 - A fact is confirmed exactly when two more players are for it than against it, or the reverse.
 - Vouching or retracting changes that player's voice on one fact that the line can be read as, and
   no other voice. No other command changes another player's voice, except that removing an object
-  takes all of its facts, none of which is confirmed. Which reading is meant is only tested.
+  takes all of its facts. Which reading is meant is only tested.
+- A player can always retract what they vouched for, and nobody rewords a fact that another affirms.
+- An object can be removed exactly when none of its facts is confirmed, with the remover's voice or
+  without it, and it's the remover's own or is ten minutes old.
 - A fair, new riddle that she proposes is always asked if someone is waiting.
 - A riddle's text is one clause for each checked clue, affirmed or denied as the clue is. That text
   is the reply to `riddle`, and is in the news for a connection that hasn't heard it. The proof takes
@@ -89,18 +92,20 @@ panics. They begin once a line has been read as a command from a signed-in playe
 - The compiler refuses any use of a password's hash outside players.stet, except to check a login.
 
 ## What's only tested
-- Against a plain model: that she finds a riddle whenever one is left, which ones she prefers, and
-  every line of the notebook, in museums of up to 130 objects.
+- Against a plain model: that she finds a riddle whenever one is left, and which ones she prefers,
+  with up to six objects. That her first search finds a first riddle, with up to 31. Every line of
+  the notebook, with up to 130.
 - With simulated crashes, bad disks and races: that a riddle isn't lost or repeated, that a passage
   is kept and earned once, that a wrong guess stays used, and that no voice is lost.
 - By changing a secret: that replies don't depend on a password's hash, or give away the answer to
-  a riddle that's still open.
+  a riddle that's still open. That leaves out credit, which can show who gave the answer.
 - By examples: reading commands, that facts which players can type pass the check of a riddle's
-  text, signing in, the order of the line, that a stumped sphinx wakes at a new revision, who gets
-  credit, who may remove an object, and the limits.
+  text, signing in, the order of the line, that a stumped sphinx wakes at a new revision, that she
+  stops trying harder when nobody waits, who gets credit, and the limits.
 
 test/play.py plays the built server with a crowd. slow/largest.sh does that in the largest museum,
-of 300,000 facts, where a riddle or the notebook takes about 0.1 s and the server about 120 MB.
+of 300,000 facts, where a riddle or the notebook takes about 0.1 s and the server about 120 MB. If no
+two objects share a trait, it's about 0.3 s and 250 MB, or 750 MB when a crowd opens the notebook.
 
 ## The code
 - **main**, **talk**, **sign_in**, **session** and **news** run the server and each connection.
