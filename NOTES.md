@@ -11,8 +11,8 @@
   can fill an object's label with junk. Wrong passwords for a name delay its owner's login too. A
   moderator, or leaving an object out of the museum until it has a confirmed fact, would help.
 - **May she give up a search?** Here she doesn't. Once the riddles of a contrived museum of 32
-  objects are all asked, making sure of that takes a billion branches. Those in line hear nothing
-  meanwhile, and a core is busy. With a time limit, she might ask for material while a riddle is left.
+  objects are all asked, making sure of that takes exponential time. Those in line hear nothing, and
+  a core is busy while they wait. With a time limit, she might ask for material with a riddle left.
 - **Should credit wait until a riddle ends?** Here it comes as the riddle is asked, so the news or
   `scores` can show who gave its answer. That's a hint, and tells a traveler the answer if all that
   they've contributed is that object. Waiting would give no credit for a riddle that's abandoned.

@@ -625,8 +625,8 @@ const model_traits = 3
 // For each object that's in the museum, what each witness says of each trait.
 type Votes = Map<Int, Map<(Int, Text), Bool>>
 
-fn said_in(votes: Map<(Int, Text), Bool>, column: Int) -> Said {
-  lead = witnesses.sum(name => match votes.get((column, name)) {
+fn said_in(votes: Map<(Int, Text), Bool>, column: Int, among: [Text] = witnesses) -> Said {
+  lead = among.sum(name => match votes.get((column, name)) {
     some(true) => 1
     some(false) => -1
     none => 0
@@ -674,7 +674,10 @@ fn edit_museum(edit votes: Votes, edit rng: random.Rng) {
 
   match rng.below(8) {
     0 => {
-      is_blank = every it in 0..model_traits { said_in(row, it) is :nothing }
+      is_blank = every it in 0..model_traits {
+        said_in(row, it) is :nothing and said_in(row, it, among: ["bo", "cy"]) is :nothing
+      }
+
       expect act("ann", "remove thing {object}") == is_blank
       if is_blank { votes.swap_remove(object) }
     }
