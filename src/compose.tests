@@ -119,7 +119,8 @@ test "if she can tell an object from all the others, her first search finds a ri
   world = if rng.chance(0.5) {
     world_with_dead_end(size, width)
   } else {
-    worlds.world_of_size(edit rng, size + 1, 5 * width)
+    traits = rng.between(0, 20)
+    worlds.world_of_size(edit rng, size + 1, traits)
   }
 
   museum = worlds.museum_of(world)
