@@ -516,6 +516,16 @@ test "nobody can answer or give up another traveler's riddle" {
   })
 }
 
+// ## New objects
+
+test "an object that nobody has described doesn't stop her riddles" {
+  with_server(() => {
+    stock_museum()
+    expect act("ann", "add kite")
+    expect approach("tia") == "* Riddle 1: {comb_riddle}"
+  })
+}
+
 // ## Scores
 
 test "a riddle earns one credit for each player that it relied on" {
