@@ -72,6 +72,15 @@ pub fn run(
     }
   }
 
+  // Unless it changes what's confirmed, no command spoils a riddle that she could have asked.
+  claim if succeeds and state.museum.has_same_verdicts(old state.museum) {
+    every riddle: Riddle {
+      if riddles.meets_the_rules(old state.museum, riddle) {
+        riddles.meets_the_rules(state.museum, riddle)
+      }
+    }
+  }
+
   // A player passes the gate if they name their own riddle's answer, and nobody passes otherwise.
   claim every name: PlayerName {
     spec is_solver = name == player

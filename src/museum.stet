@@ -25,14 +25,15 @@ pub fn Museum.new() -> Museum { Museum {} }
 
 // ## Revisions
 
+pub spec fn Museum.has_same_verdicts(self, other: Museum) -> Bool {
+  every name: ObjectName, about: Trait { @confirmed(name, about) == other.confirmed(name, about) }
+}
+
 // The same objects and the same confirmed facts, which is all that riddles are made of.
 pub spec fn Museum.has_same_material(self, other: Museum) -> Bool {
-  (every name: ObjectName {
+  @has_same_verdicts(other) and every name: ObjectName {
     (@objects.row(name) is none) == (other.objects.row(name) is none)
-  })
-    and every name: ObjectName, about: Trait {
-      @confirmed(name, about) == other.confirmed(name, about)
-    }
+  }
 }
 
 // A stumped sphinx sleeps until the revision changes, and mustn't be woken for nothing.
