@@ -6,10 +6,8 @@
   That filled a server limited to 64 MB, which then refused `wait` and logins. A pause between
   riddles would slow that. Keeping the archive on disk would move the limit there, but that's
   experimental in Stet, can't simply be undone, and gives the proof of rule 4 less to go on.
-- **Should anyone be able to stop a prankster?** Nobody can. One player can hold up all riddles by
-  adding an object, and removing and adding it again before its ten minutes are up. Three accounts
-  can fill an object's label with junk. Wrong passwords for a name delay its owner's login too. A
-  moderator, or leaving an object out of the museum until it has a confirmed fact, would help.
+- **Should anyone be able to stop a prankster?** Nobody can. Three accounts can fill an object's
+  label with junk. Wrong passwords for a name delay its owner's login too. A moderator would help.
 - **May she give up a search?** Here she doesn't. Once the riddles of a contrived museum of 32
   objects are all asked, making sure of that takes exponential time. Those in line hear nothing, and
   a core is busy while they wait. With a time limit, she might ask for material with a riddle left.
@@ -18,7 +16,7 @@
   they've contributed is that object. Waiting would give no credit for a riddle that's abandoned.
 - **When is a fact confirmed?** Here, when two more players vouch for it than against it.
 - **Does an object with unknown facts "fit" a riddle?** Here it might, so it has to be ruled out by
-  a confirmed fact. A newly added object therefore stops all riddles until players describe it.
+  a confirmed fact. A blank object in the museum therefore stops all riddles until it's described.
   Likewise a clue is necessary if some other object might fit without it.
 - **Do travelers share a riddle?** Here each gets their own, in the order that they began to wait,
   since a shared one would be asked more than once.
@@ -51,12 +49,18 @@
 9. My riddle stays as it was asked until I solve it or am turned away, and a used guess stays used.
 10. Nobody else changes what I've vouched for, except by removing an object with no confirmed facts.
     No one player can erase a fact that the others confirm, even by disputing it first.
-11. The museum's revision rises whenever an object or a confirmed fact comes or goes.
+11. The museum's revision rises whenever an object enters or leaves it, or a confirmed fact comes or
+    goes.
 12. No reply gives away a password's hash, or tells the answer to a riddle that's still open, apart
     from the hint that credit gives.
+13. Nothing in the storeroom ever keeps me from getting a riddle, and everything with a confirmed
+    fact is in the museum.
 
 ## Other rules
 - A museum of fewer than two objects has no riddles.
+- `museum`, even of an empty museum, and each page of `notebook` end with a line that lists the
+  storeroom, unless that's empty. Riddles and the notebook's pairs take no account of the storeroom.
+  `look`, `vouch`, `retract`, `remove`, taken names and the limits treat both places alike.
 - A player has one voice on each fact. Vouching for its opposite replaces that voice.
 - "has a tail" and "has tail" are one fact, but "is an orange" and "is orange" are two. She knows no
   synonyms or plurals. A fact's article is set by whoever affirms it while nobody else does.

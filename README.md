@@ -45,6 +45,9 @@ Bo types `join bo wind and water` and the same six `vouch` lines, and then goes 
 | `notebook [PAGE]` | see which objects she can't tell apart, and what she'd like to know |
 | `scores`, `help`, `quit` | see the leaders, list the commands, or disconnect |
 
+A new object waits in the storeroom, where it plays no part in riddles. It enters the museum when a
+fact about it, or a denial, is first confirmed, and then stays until it's removed.
+
 A line that begins with `*` is news, and can come at any time. One that begins with `!` is a refusal.
 Everything but the line at the gate is saved in the data folder. The connection isn't encrypted, so
 don't use a password that matters. NOTES.md has the finer rules.
@@ -64,8 +67,9 @@ panics. They begin once a line has been read as a command from a signed-in playe
 - An open riddle keeps its clues, text and answer, and never gets a guess back. It ends only with a
   passage, or with its traveler being turned away.
 - Passages rise only by one, as a riddle ends. Nobody's passages or credit fall.
-- The museum's revision never falls, and rises whenever an object or a confirmed fact comes or goes.
-  A new object is dated later than every earlier revision.
+- The museum's revision never falls, and rises whenever an object enters or leaves it, or a confirmed
+  fact comes or goes. An object that enters is dated later than every earlier revision.
+- An object is in the museum once a fact about it is confirmed, until it's removed with its facts.
 
 **Of commands and replies:**
 - A player earns a passage exactly when they answer their own riddle with its answer, and only a
@@ -79,6 +83,9 @@ panics. They begin once a line has been read as a command from a signed-in playe
 - A player can always retract what they vouched for, and nobody rewords a fact that another affirms.
 - An object can be removed exactly when none of its facts is confirmed, with the remover's voice or
   without it, and it's the remover's own or is ten minutes old.
+- An object enters the museum only with a confirmed fact. No command makes a fair riddle unfair
+  unless it changes what's confirmed, so nothing in the storeroom does. That the search ignores the
+  storeroom is only tested.
 - A fair, new riddle that she proposes is always asked if someone is waiting.
 - A riddle's text is one clause for each checked clue, affirmed or denied as the clue is. That text
   is the reply to `riddle`, and is in the news for a connection that hasn't heard it. The proof takes

@@ -46,9 +46,9 @@ pub spec fn Catalog.knows(self, object: Int, about: Trait, holds: Bool) -> Bool 
     and any at in @confirmed[object] { at == column }
 }
 
-// It has each of the museum's objects once, and exactly the confirmed facts about them.
+// It has each object on show once, and exactly the confirmed facts about them.
 pub spec fn Catalog.describes(self, museum: Museum) -> Bool {
-  (every name: ObjectName { @names.has(name) == (museum.objects.row(name) is not none) })
+  (every name: ObjectName { @names.has(name) == museum.is_on_show(name) })
     and (every i in 1..@names.size { @names[i - 1] < @names[i] })
     and every object, name in @names {
       every about: Trait, holds: Bool {
@@ -60,7 +60,7 @@ pub spec fn Catalog.describes(self, museum: Museum) -> Bool {
 pub fn Catalog.new(museum: Museum) -> Catalog {
   claim result.describes(museum)
 
-  names = museum.object_names()
+  names = museum.names_on_show()
   var catalog = Catalog { names, confirmed: List.filled(names.size, List<Size>()) }
   for object, name in names {
     invariant every i in 0..names.size {

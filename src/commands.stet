@@ -73,10 +73,36 @@ pub fn run(
   }
 
   // Unless it changes what's confirmed, no command spoils a riddle that she could have asked.
-  claim if succeeds and state.museum.has_same_verdicts(old state.museum) {
-    every riddle: Riddle {
-      if riddles.meets_the_rules(old state.museum, riddle) {
-        riddles.meets_the_rules(state.museum, riddle)
+  claim every riddle: Riddle {
+    if succeeds
+        and state.museum.has_same_verdicts(old state.museum)
+        and riddles.meets_the_rules(old state.museum, riddle) {
+      riddles.meets_the_rules(state.museum, riddle)
+    }
+  } by {
+    if command is :remove(object) {
+      riddles.every_object_is_described(old state.museum, riddle, object)
+    }
+
+    riddles.same_material_makes_the_same_riddles(state.museum, old state.museum, riddle)
+  }
+
+  // An object enters the museum when a fact about it is confirmed, and only then. It stays until
+  // it's removed.
+  claim if succeeds {
+    every object: ObjectName, about: Trait {
+      state.museum.is_on_show(object)
+        or state.museum.confirmed(object, about) is none
+        or state.museum.confirmed(object, about) == (old state).museum.confirmed(object, about)
+    }
+  }
+
+  claim if succeeds {
+    every object: ObjectName {
+      if (old state).museum.is_on_show(object) {
+        state.museum.is_on_show(object) == (command != :remove(object))
+      } else if state.museum.is_on_show(object) {
+        any about: Trait { state.museum.confirmed(object, about) is not none }
       }
     }
   }
@@ -95,13 +121,13 @@ pub fn run(
     }
   }
 
-  // A wrong guess is used up if the object has been here since the riddle was asked, and is
+  // A wrong guess is used up if the object has been on show since the riddle was asked, and is
   // otherwise refused.
   claim if command is :answer(object)
       and (old state).trial_of(player) is some(trial)
       and trial.riddle.answer != object {
-    if (old state).museum.objects.row(object) is some(exhibit)
-        and exhibit.first_revision <= trial.museum_revision {
+    if (old state).museum.objects.row(object)?.first_revision is some(first)
+        and first <= trial.museum_revision {
       succeeds
         and state.trial_of(player)?.is_last_guess
           == if trial.is_last_guess { none } else { some(true) }
@@ -119,7 +145,7 @@ pub fn run(
   match command {
     :add(object) => {
       state.museum.add(object, player, now)
-      "Added {object}. She can't tell it from anything else until players vouch for facts about it."
+      "Added {object} to the storeroom. It enters the museum when a fact about it is confirmed."
     }
     :remove(object) => {
       state.museum.remove(object, player, now)
@@ -177,7 +203,7 @@ fn rebuttal(museum: Museum, riddle: Riddle, object: ObjectName) -> Text {
 
 fn dismissal(riddle: Riddle) -> Text { "The answer was {riddle.answer}. She turns you away." }
 
-// The reading with the longest name that's in the museum.
+// The reading with the longest name that's in the museum or the storeroom.
 fn intended(museum: Museum, readings: Readings) -> Statement {
   readings.last_where(reading => museum.objects.has(reading.object))
     else fail Refusal.no_such_object

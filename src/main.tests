@@ -105,9 +105,12 @@ test "players share one museum" {
     join("ann")
     join("bo")
     expect say("ann", "museum").starts_with("The museum is empty.")
-    expect say("ann", "add A Tin  Can").starts_with("Added tin can.")
+    expect say("ann", "add A Tin  Can").starts_with("Added tin can to the storeroom.")
     expect say("bo", "add tin can") == "! The museum already has that."
-    expect say("bo", "add comb").starts_with("Added comb.")
+    expect say("bo", "add comb")
+      == "Added comb to the storeroom. It enters the museum when a fact about it is confirmed."
+    confirm(["comb has teeth", "tin can has a lid"])
+    expect say("bo", "add tin can") == "! The museum already has that."
     expect say("ann", "museum") == "The museum holds 2 objects: comb, tin can."
   })
 }
@@ -273,9 +276,10 @@ test "the notebook lists two objects until a confirmed fact sets them apart" {
     join("ann")
     join("bo")
     for object in ["comb", "dog"] { _ = say("ann", "add {object}") }
+    confirm(["comb has teeth", "dog has teeth"])
     expect say("ann", "notebook").ends_with("comb and dog. What is true of just one of them?")
 
-    confirm(["comb has teeth", "dog has teeth", "dog has a tail"])
+    confirm(["dog has a tail"])
     _ = say("ann", "vouch comb has no tail")
     expect say("ann", "notebook") == """
       She cannot tell these apart (page 1 of 1):
@@ -291,6 +295,16 @@ test "the notebook lists two objects until a confirmed fact sets them apart" {
 // ## The gate
 
 fn log_in(connection: Str, name: Str) -> Text { arrive(connection, "login {name} {password}") }
+
+// Cuts the power, starts the server again, and logs these players back in.
+fn restart(names: [Text]) {
+  power_loss()
+  start([])
+  for name in names {
+    close(name)
+    expect log_in(name, name).starts_with("Welcome")
+  }
+}
 
 test "a place in line lasts as long as the connection that took it" {
   with_server(() => {
@@ -361,6 +375,7 @@ test "a stumped sphinx says so once, and serves the line in order when she has m
   with_server(() => {
     stock_museum()
     _ = say("ann", "add saw")
+    confirm(["saw is sharp"])
     for name in ["zed", "cy"] {
       join(name)
       expect approach(name) == needs_material
@@ -381,8 +396,8 @@ test "a stumped sphinx wakes when an object goes, or when a retraction confirms 
     stock_museum()
     join("cy")
     _ = say("cy", "add saw")
-    _ = say("cy", "vouch saw has no teeth")
     confirm(["saw has teeth"])
+    _ = say("cy", "vouch saw has no teeth")
     expect approach("tia") == needs_material
 
     wait(10m)
@@ -471,6 +486,7 @@ test "an object that was removed and added again isn't a choice for an earlier r
     _ = approach("tia")
     for statement in ["dog has teeth", "dog can eat"] { expect act("bo", "retract {statement}") }
     expect act("ann", "remove dog") and act("ann", "add dog")
+    if each(false, true) { confirm(["dog can eat"]) }
 
     expect say("tia", "answer dog").starts_with("! That wasn't in the museum")
     expect say("tia", "answer spoon").ends_with("You have one more guess.")
@@ -516,13 +532,108 @@ test "nobody can answer or give up another traveler's riddle" {
   })
 }
 
-// ## New objects
+// ## The storeroom
 
 test "an object that nobody has described doesn't stop her riddles" {
   with_server(() => {
     stock_museum()
     expect act("ann", "add kite")
     expect approach("tia") == "* Riddle 1: {comb_riddle}"
+  })
+}
+
+fn storeroom(names: Str) -> Text { "\nIn the storeroom, until a fact is confirmed: {names}." }
+
+test "new objects are listed apart from the museum, and left out of the notebook's pairs" {
+  with_server(() => {
+    stock_museum()
+    expect act("ann", "add rope") and act("ann", "add kite")
+    expect say("bo", "museum")
+      == "The museum holds 3 objects: comb, dog, spoon." + storeroom("kite, rope")
+    expect say("bo", "notebook")
+      == "Her notebook is empty: there are no objects that she confuses." + storeroom("kite, rope")
+    expect say("bo", "add kite") == "! The museum already has that."
+    expect approach("tia") == "* Riddle 1: {comb_riddle}"
+  })
+}
+
+test "each page of the notebook ends with the storeroom" {
+  with_server(() => {
+    for name in ["ann", "bo"] { join(name) }
+    for n in 0..8 { expect act("ann", "add thing {n}") }
+    for n in 0..7 { confirm(["thing {n} is small"]) }
+    for page in 1..=2 {
+      expect say("ann", "notebook {page}").ends_with("just one of them?" + storeroom("thing 7"))
+    }
+
+    expect say("ann", "notebook 3") == "! Her notebook has no such page."
+  })
+}
+
+test "what was in the storeroom when she asked uses no guess, even once it's in the museum" {
+  with_server(() => {
+    stock_museum()
+    expect act("ann", "add rope") and act("ann", "add kite")
+    _ = approach("tia")
+    for name in ["ann", "bo"] { expect hear(name) == credit_news(1) }
+    confirm(["kite has no teeth"])
+    expect say("bo", "museum")
+      == "The museum holds 4 objects: comb, dog, kite, spoon." + storeroom("rope")
+    expect say("bo", "notebook") == """
+      She cannot tell these apart (page 1 of 1):
+        kite and spoon. She knows that spoon cannot eat. And kite?
+      In the storeroom, until a fact is confirmed: rope.
+      """
+    for object in ["kite", "rope"] {
+      expect say("tia", "answer {object}").starts_with("! That wasn't in the museum")
+    }
+
+    expect say("tia", "answer dog").ends_with("You have one more guess.")
+    expect say("tia", "answer comb") == comb_is_right
+  })
+}
+
+test "an object stays in the museum when its fact is unconfirmed, until it's removed" {
+  with_server(() => {
+    stock_museum()
+    expect act("ann", "add kite")
+    confirm(["kite has no teeth"])
+    expect act("bo", "retract kite has no teeth")
+    restart(["ann", "tia"])
+
+    expect say("ann", "museum") == "The museum holds 4 objects: comb, dog, kite, spoon."
+    notebook = say("ann", "notebook")
+    expect notebook.lines()[1..].map(line => line.cut('.').0.trim())
+      == ["comb and kite", "dog and kite", "kite and spoon"]
+    expect approach("tia") == needs_material
+    expect act("ann", "remove kite")
+    expect hear("tia") == "* Riddle 1: {comb_riddle}"
+  })
+}
+
+test "the storeroom doesn't count toward the two objects that a riddle needs" {
+  with_server(() => {
+    for name in ["ann", "bo", "tia"] { join(name) }
+    for object in ["comb", "dog", "kite"] { expect act("ann", "add {object}") }
+    expect say("ann", "museum")
+      == "The museum is empty. To stock it, type: add OBJECT" + storeroom("comb, dog, kite")
+
+    confirm(["dog can eat"])
+    expect approach("tia") == needs_material
+    confirm(["comb cannot eat"])
+    expect hear("tia")[..] is "* Riddle 1: I can eat. What am I?"
+      | "* Riddle 1: I cannot eat. What am I?"
+  })
+}
+
+test "a retraction that confirms a fact brings its object into the museum" {
+  with_server(() => {
+    for name in ["ann", "bo", "cy"] { join(name) }
+    expect act("ann", "add kite") and act("cy", "vouch kite cannot fly")
+    confirm(["kite can fly"])
+    expect say("ann", "museum").ends_with(storeroom("kite"))
+    expect act("cy", "retract kite cannot fly")
+    expect say("ann", "museum") == "The museum holds 1 object: kite."
   })
 }
 
@@ -606,10 +717,11 @@ test "whatever fails, a guess that she called wrong isn't given back" {
 test "a riddle that goes stale while it waits to be saved isn't asked" {
   with_server(() => {
     stock_museum()
+    expect act("ann", "add saw") and act("bo", "vouch saw is sharp")
     set_disk_fault(:slow(1s))
 
     // The sphinx sees only what's on disk, so she composes a riddle without the saw.
-    _ = write_bytes("ann", "add saw\n", 100ms)
+    _ = write_bytes("ann", "vouch saw is sharp\n", 100ms)
     _ = say("tia", "wait")
     wait(10s)
     expect say("tia", "riddle").ends_with("! You have no riddle. To get one, type: wait")
@@ -632,7 +744,7 @@ test "a shutdown says goodbye to those in line, and doesn't wait for them" {
 const witnesses: List<Text> = ["ann", "bo", "cy"]
 const model_traits = 3
 
-// For each object that's in the museum, what each witness says of each trait.
+// For each object in the museum or the storeroom, what each witness says of each trait.
 type Votes = Map<Int, Map<(Int, Text), Bool>>
 
 fn said_in(votes: Map<(Int, Text), Bool>, column: Int, among: [Text] = witnesses) -> Said {
@@ -646,10 +758,12 @@ fn said_in(votes: Map<(Int, Text), Bool>, column: Int, among: [Text] = witnesses
 }
 
 // Each fair riddle's clues, in order, and its answer.
-fn fair_riddles(votes: Votes) -> Map<List<Hint>, Int> {
-  world = votes.values().map(row => List.filled_by(model_traits, column => said_in(row, column)))
+fn fair_riddles(votes: Votes, on_show: Set<Int>) -> Map<List<Hint>, Int> {
+  var museum = copy votes
+  museum.retain((object, _) => on_show.has(object))
+  world = museum.values().map(row => List.filled_by(model_traits, column => said_in(row, column)))
   var found = Map<List<Hint>, Int>()
-  for at, object in votes.keys() {
+  for at, object in museum.keys() {
     for hints in worlds.hint_sets(world[at]) {
       if worlds.is_good_riddle(world, at, hints) { found[hints] = object }
     }
@@ -704,23 +818,31 @@ fn edit_museum(edit votes: Votes, edit rng: random.Rng) {
   }
 }
 
+// An object enters the museum with its first confirmed fact, and stays until it's removed.
+fn update_show(edit on_show: Set<Int>, votes: Votes) {
+  on_show.retain(object => votes.has(object))
+  for object, row in votes {
+    if any column in 0..model_traits { said_in(row, column) is not :nothing } {
+      on_show.add(object)
+    }
+  }
+}
+
 test "she asks a fair, new riddle whenever there is one, as the museum changes" (seed: u64) {
   set_time_limit(120s)
   with_server(() => {
-    var rng = random.new(seed), votes: Votes = Map(), asked = Set<List<Hint>>()
+    var rng = random.new(seed), votes: Votes = Map()
+    var on_show = Set<Int>(), asked = Set<List<Hint>>()
     for name in witnesses + ["tia"] { join(name) }
     for round in 1..=15 {
-      for _ in 0..3 { edit_museum(edit votes, edit rng) }
-      if round == 10 {
-        power_loss()
-        start([])
-        for name in witnesses + ["tia"] {
-          close(name)
-          expect log_in(name, name).starts_with("Welcome")
-        }
+      for _ in 0..3 {
+        edit_museum(edit votes, edit rng)
+        update_show(edit on_show, votes)
       }
 
-      fair = fair_riddles(votes)
+      if round == 10 { restart(witnesses + ["tia"]) }
+
+      fair = fair_riddles(votes, on_show)
       heard = approach("tia")
       if asked.has_all(Set.of(fair.keys())) {
         expect heard == needs_material and act("tia", "leave")

@@ -1,4 +1,4 @@
-// The museum's objects, and the facts about them.
+// The objects in the museum and in its storeroom, and the facts about them.
 import server/store
 import ./clues { Clue, Trait, WordedClue }
 import ./facts { Fact }
@@ -11,12 +11,16 @@ const max_facts_per_object = 300
 const max_facts_per_object_and_witness = 100
 const time_to_describe = 10m
 
-pub data Exhibit { donor: PlayerName, added_at: Moment, first_revision: Int }
+pub data Exhibit {
+  donor: PlayerName,
+  added_at: Moment,
+  first_revision: Int?,  // at which it entered the museum, or none while it's in the storeroom
+}
 
 pub type Museum {
   pub readonly objects: store.Table<ObjectName, Exhibit> = store.Table(max_rows: max_objects),
   pub readonly facts: store.Table<(ObjectName, Trait), Fact> = store.Table(),
-  pub readonly revision: Int = 0,  // goes up when an object or a confirmed fact comes or goes
+  pub readonly revision: Int = 0,  // goes up when the material for riddles changes
 }
 
 pub Museum is store.Tables
@@ -29,11 +33,10 @@ pub spec fn Museum.has_same_verdicts(self, other: Museum) -> Bool {
   every name: ObjectName, about: Trait { @confirmed(name, about) == other.confirmed(name, about) }
 }
 
-// The same objects and the same confirmed facts, which is all that riddles are made of.
+// The same objects on show and the same confirmed facts, which is all that riddles are made of.
 pub spec fn Museum.has_same_material(self, other: Museum) -> Bool {
-  @has_same_verdicts(other) and every name: ObjectName {
-    (@objects.row(name) is none) == (other.objects.row(name) is none)
-  }
+  @has_same_verdicts(other)
+    and every name: ObjectName { @is_on_show(name) == other.is_on_show(name) }
 }
 
 // A stumped sphinx sleeps until the revision changes, and mustn't be woken for nothing.
@@ -45,8 +48,9 @@ spec fn Museum.is_revised_from(self, before: Museum) -> Bool {
   }
 }
 
-// The rule for every saved change. The revision never falls, and it rises if an object or a
-// confirmed fact comes or goes. A new object is dated by a revision that no earlier riddle has.
+// A rule for every saved change. The revision never falls, and it rises if an object enters or
+// leaves the museum, or a confirmed fact comes or goes. An object that enters is dated by a
+// revision that no earlier riddle has.
 pub fn has_right_revision(before: Museum, after: Museum) -> Bool {
   has_risen = after.revision > before.revision
   after.revision >= before.revision
@@ -54,42 +58,74 @@ pub fn has_right_revision(before: Museum, after: Museum) -> Bool {
       before.facts,
       (_, was, now) => has_risen or was?.verdict() == now?.verdict(),
     )
-    and after.objects.all_changes(before.objects, (_, _, now) => {
-      if now is some(exhibit) {
-        before.revision < exhibit.first_revision <= after.revision
+    and after.objects.all_changes(before.objects, (_, was, now) => {
+      if now?.first_revision is some(first) {
+        before.revision < first <= after.revision
       } else {
-        has_risen
+        has_risen or was?.first_revision is none
       }
     })
 }
 
 // ## Objects
 
+// Whether the object is in the museum itself, and not in the storeroom.
+pub spec fn Museum.is_on_show(self, name: ObjectName) -> Bool {
+  @objects.row(name)?.first_revision is not none
+}
+
+pub fn Museum.shows(self, name: ObjectName) -> Bool {
+  claim result == @is_on_show(name)
+
+  @objects.get(name)?.first_revision is not none
+}
+
 // In alphabetical order.
-pub fn Museum.object_names(self) -> List<ObjectName> { @objects.all().keys() }
+pub fn Museum.names_on_show(self) -> List<ObjectName> {
+  @objects.all().keys().filter(name => @shows(name))
+}
 
+// In alphabetical order.
+pub fn Museum.names_in_storeroom(self) -> List<ObjectName> {
+  @objects.all().keys().filter(name => not @shows(name))
+}
+
+// A rule for every saved change. An object is on show once a fact about it is confirmed, and stays
+// so until it's removed with all of its facts.
+pub fn shows_all_described(before: Museum, after: Museum) -> Bool {
+  after.facts.all_changes(
+    before.facts,
+    (key, was, now) => after.shows(key.0)
+      or now?.verdict() is none
+      or now?.verdict() == was?.verdict(),
+  )
+    and after.objects.all_changes(before.objects, (name, _, now) => {
+      after.shows(name)
+        or not before.shows(name)
+        or (now is none and after.facts.count_under(name) == 0)
+    })
+}
+
+// Puts a new object in the storeroom.
 pub fn Museum.add(edit self, name: ObjectName, donor: PlayerName, now: Moment) {
-  claim @is_revised_from(old self)
+  claim @has_same_material(old self) and @is_revised_from(old self)
 
-  // No riddle that's already been asked counts it as a choice.
-  claim if succeeds {
-    not @has_kept(name, old @revision) and @has_kept(name, @revision)
-  }
+  // No riddle counts it as a choice.
+  claim if succeeds { @objects.row(name) is not none and not @is_on_show(name) }
 
   if @objects.has(name) { fail Refusal.object_exists }
   if @objects.size() >= max_objects { fail Refusal.museum_full }
   donated = @objects.all().values().count(exhibit => exhibit.donor == donor)
   if donated >= max_objects_per_donor { fail Refusal.too_many_donations }
-  @revision += 1
-  @objects.insert(name, Exhibit { donor, added_at: now, first_revision: @revision })
+  @objects.insert(name, Exhibit { donor, added_at: now, first_revision: none })
 }
 
-// Whether the object has been here ever since that revision.
+// Whether the object has been on show ever since that revision.
 pub fn Museum.has_kept(self, name: ObjectName, since: Int) -> Bool {
-  @objects.get(name) is some(exhibit) and exhibit.first_revision <= since
+  @objects.get(name)?.first_revision is some(first) and first <= since
 }
 
-// An object that nobody describes might fit any riddle, so a typo or a prank would silence the
+// An object on show that has lost its confirmed facts might fit any riddle, so it would silence the
 // sphinx for good if it couldn't be removed.
 pub fn Museum.remove(edit self, name: ObjectName, player: PlayerName, now: Moment) {
   claim @is_revised_from(old self)
@@ -106,6 +142,10 @@ pub fn Museum.remove(edit self, name: ObjectName, player: PlayerName, now: Momen
 
   claim every object: ObjectName, about: Trait {
     @confirmed(object, about) == (old self).confirmed(object, about)
+  }
+
+  claim every object: ObjectName {
+    @is_on_show(object) == ((old self).is_on_show(object) and (fails or object != name))
   }
 
   // It goes exactly when no fact about it is confirmed, with this player's voice or without, and
@@ -136,7 +176,7 @@ pub fn Museum.remove(edit self, name: ObjectName, player: PlayerName, now: Momen
 
   _ = @facts.remove_range(:under(name))
   @objects.remove(name)
-  @revision += 1
+  if exhibit.first_revision is not none { @revision += 1 }
 }
 
 // ## Facts
@@ -162,6 +202,24 @@ pub spec fn Museum.has_one_new_voice(
   @facts.differs_only_at(before.facts, (object, about)) and every player: PlayerName {
     @voice(object, about, player)
       == if player == witness { said } else { before.voice(object, about, player) }
+  }
+}
+
+// No object differs from `before`, except that this one has left the storeroom if this fact has
+// just been confirmed.
+spec fn Museum.admits_on_confirming(
+  self,
+  before: Museum,
+  object: ObjectName,
+  about: Trait,
+) -> Bool {
+  verdict = @confirmed(object, about)
+  if before.is_on_show(object) or verdict is none or verdict == before.confirmed(object, about) {
+    identical(@objects, before.objects)
+  } else {
+    @objects.differs_only_at(before.objects, object)
+      and before.objects.row(object) is some(stored)
+      and @objects.row(object) == some(Exhibit { ..stored, first_revision: @revision })
   }
 }
 
@@ -220,7 +278,7 @@ pub fn Museum.vouch(edit self, object: ObjectName, said: WordedClue, witness: Pl
     identical(self, old self)
   }
 
-  claim identical(@objects, old @objects)
+  claim @admits_on_confirming(old self, object, said.clue.about)
 
   // Only an unknown object or a crowded label is a reason to refuse.
   claim if @objects.row(object) is none {
@@ -259,7 +317,7 @@ pub fn Museum.retract(edit self, object: ObjectName, said: Clue, witness: Player
     identical(self, old self)
   }
 
-  claim identical(@objects, old @objects)
+  claim @admits_on_confirming(old self, object, said.about)
 
   var fact = @facts.get((object, said.about)) else fail Refusal.not_vouched
   if fact.voices.get(witness) != some(said.holds) { fail Refusal.not_vouched }
@@ -269,10 +327,21 @@ pub fn Museum.retract(edit self, object: ObjectName, said: Clue, witness: Player
 }
 
 fn Museum.save_fact(edit self, object: ObjectName, about: Trait, fact: Fact) {
-  if fact.verdict() != @verdict(object, about) { @revision += 1 }
+  verdict = fact.verdict()
+  if verdict != @verdict(object, about) {
+    @revision += 1
+    if verdict is not none and not @shows(object) { @admit(object) }
+  }
+
   if fact.voices.is_empty() {
     @facts.remove((object, about))
   } else {
     @facts.put((object, about), fact)
   }
+}
+
+// Moves an object from the storeroom into the museum.
+fn Museum.admit(edit self, name: ObjectName) {
+  stored = @objects.get(name) else panic("a fact is about an object")
+  @objects.put(name, Exhibit { ..stored, first_revision: @revision })
 }

@@ -1,8 +1,11 @@
+import ./worlds
+
 const now = Moment.epoch()
 
 test "one donor can't fill the museum, though many can" {
   var museum = Museum()
-  for n in 0..100 { museum.add("thing {n}", "donor-0", now) }
+  for n in 0..50 { museum.add("thing {n}", "donor-0", now) }
+  for n in 50..100 { worlds.add_on_show(edit museum, "thing {n}", "donor-0") }
   expect museum.add("comb", "donor-0", now) fails :too_many_donations
 
   for n in 100..1_000 { museum.add("thing {n}", "donor-{n / 100}", now) }
@@ -31,10 +34,12 @@ test "one witness can't fill an object's label, and a full label can still be co
   expect museum.vouch("comb", has("teeth"), "ann") succeeds
 }
 
-// The comb is confirmed to have teeth, and one witness says that it has a handle.
+// The comb is confirmed to have teeth, and one witness says that it has a handle. The saw is on
+// show with no facts, and the dog is in the storeroom.
 fn small_museum() -> Museum {
   var museum = Museum()
-  for object in ["comb", "saw"] { museum.add(object, "ann", now) }
+  for object in ["comb", "dog"] { museum.add(object, "ann", now) }
+  worlds.add_on_show(edit museum, "saw", "ann")
   for witness in ["ann", "bo"] { _ = museum.vouch("comb", has("teeth"), witness) }
   _ = museum.vouch("comb", has("handle"), "ann")
   museum
@@ -44,7 +49,7 @@ test "material can't come or go without a new revision" {
   before = small_museum()
   var after = copy before
   match each(0..5) {
-    0 => after.add("dog", "ann", now)
+    0 => for witness in ["ann", "bo"] { _ = after.vouch("dog", has("teeth"), witness) }
     1 => after.remove("saw", "ann", now)
     2 => _ = after.vouch("comb", has("handle"), "bo")
     3 => _ = after.retract("comb", has("teeth").clue, "bo")
@@ -71,6 +76,20 @@ test "a new object can't be dated before it came, or after" {
   var after = copy before
   after.revision += 1
   first_revision = before.revision + each(0, 2)
-  after.objects.insert("dog", Exhibit { donor: "ann", added_at: now, first_revision })
+  after.objects.put(each("dog", "kite"), Exhibit { donor: "ann", added_at: now, first_revision })
   expect not has_right_revision(before, after)
+}
+
+test "nothing with a confirmed fact can be outside the museum, and nothing goes back into storage" {
+  before = small_museum()
+  var after = copy before
+  stored = Exhibit { donor: "ann", added_at: now, first_revision: none }
+  confirmed = before.facts.get(("comb", "have teeth")) else panic("the comb has teeth")
+  match each(0..3) {
+    0 => after.facts.put((each("dog", "yeti"), "have teeth"), confirmed)
+    1 => after.objects.put(each("comb", "saw"), stored)
+    else => after.objects.remove("comb")
+  }
+
+  expect not shows_all_described(before, after)
 }

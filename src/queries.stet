@@ -23,17 +23,24 @@ pub fn run(state: State, player: PlayerName, query: protocol.Query) -> Text {
   match query {
     :help => protocol.help
     :riddle => state.player(player).open_trial().text()
-    :museum => list_objects(state.museum)
+    :museum => list_objects(state.museum) + storeroom_line(state.museum)
     :look(object) => look(state.museum, object)
-    :notebook(page) => notebook.show(state.museum, page)
+    :notebook(page) => notebook.show(state.museum, page) + storeroom_line(state.museum)
     :scores => scores(state, player)
   }
 }
 
 fn list_objects(museum: Museum) -> Text {
-  names = museum.object_names()
+  names = museum.names_on_show()
   if names.is_empty() { return "The museum is empty. To stock it, type: add OBJECT" }
   "The museum holds {names.size.with_noun("object", "objects")}: {names.join(", ")}."
+}
+
+// A line to end a reply with, or nothing.
+fn storeroom_line(museum: Museum) -> Text {
+  names = museum.names_in_storeroom()
+  if names.is_empty() { return "" }
+  "\nIn the storeroom, until a fact is confirmed: {names.join(", ")}."
 }
 
 fn look(museum: Museum, object: ObjectName) -> Text {

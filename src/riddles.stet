@@ -14,11 +14,11 @@ pub spec fn is_ruled_out(museum: Museum, object: ObjectName, clue: Clue) -> Bool
 }
 
 pub spec fn is_rival(museum: Museum, riddle: Riddle, object: ObjectName) -> Bool {
-  museum.objects.row(object) is not none and object != riddle.answer
+  museum.is_on_show(object) and object != riddle.answer
 }
 
 pub spec fn answer_fits(museum: Museum, riddle: Riddle) -> Bool {
-  museum.objects.row(riddle.answer) is not none and every clue in riddle.clues {
+  museum.is_on_show(riddle.answer) and every clue in riddle.clues {
     museum.confirmed(riddle.answer, clue.about) == some(clue.holds)
   }
 }
@@ -61,13 +61,13 @@ pub fn objections(museum: Museum, riddle: Riddle, object: ObjectName) -> List<Cl
 fn rivals_of(museum: Museum, riddle: Riddle) -> List<ObjectName> {
   claim every object: ObjectName { result.has(object) == is_rival(museum, riddle, object) }
 
-  museum.object_names().filter(object => object != riddle.answer)
+  museum.names_on_show().filter(object => object != riddle.answer)
 }
 
 fn fits_answer(museum: Museum, riddle: Riddle) -> Bool {
   claim result == answer_fits(museum, riddle)
 
-  museum.objects.has(riddle.answer)
+  museum.shows(riddle.answer)
     and riddle.clues.all(clue => museum.verdict(riddle.answer, clue.about) == some(clue.holds))
 }
 
@@ -106,7 +106,7 @@ pub proof fn no_other_answer_is_right(
   object: ObjectName,
   truth: Set<Trait>,
 ) {
-  require meets_the_rules(museum, riddle), museum.objects.row(object) is not none
+  require meets_the_rules(museum, riddle), museum.is_on_show(object)
   require every about: Trait {
     if museum.confirmed(object, about) is some(holds) { truth.has(about) == holds }
   }
@@ -122,12 +122,19 @@ pub proof fn same_material_makes_the_same_riddles(a: Museum, b: Museum, riddle: 
   claim meets_the_rules(a, riddle) == meets_the_rules(b, riddle)
 }
 
+// There's no fair riddle while an object on show is blank, so none is lost when that object goes.
+pub proof fn every_object_is_described(museum: Museum, riddle: Riddle, object: ObjectName) {
+  claim if meets_the_rules(museum, riddle) and museum.is_on_show(object) {
+    any clue in riddle.clues { museum.confirmed(object, clue.about) is not none }
+  }
+}
+
 // Those who made a fair riddle possible: the donor of its answer, and the witnesses on the winning
 // side of each confirmed fact about its clues, whether that fits an object or rules one out.
 pub fn contributors(museum: Museum, riddle: Riddle) -> Set<PlayerName> {
   exhibit = museum.objects.get(riddle.answer) else panic("a fair riddle's answer is in the museum")
   var found = Set.of([exhibit.donor])
-  for object in museum.object_names() {
+  for object in museum.names_on_show() {
     for clue in riddle.clues {
       fact = museum.facts.get((object, clue.about)) else continue
       holds = fact.verdict() else continue

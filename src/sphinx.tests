@@ -21,7 +21,11 @@ test "when a search runs out of steps, she tries harder, unless the museum has c
     expect search(snapshot, 1) is :needs_effort
     expect think(snapshot, 1) is :found(_)
 
-    change((state, now) => state.museum.add("saw", "ann", now))
+    change((state, now) => state.museum.add("kite", "ann", now))
+    change((state, now) => state.museum.remove("kite", "ann", now))
+    expect think(snapshot, 1) is :found(_)
+
+    change((state, _) => worlds.add_on_show(edit state.museum, "saw", "ann"))
     expect think(snapshot, 1) is :needs_effort
     expect think(database.state(), 1) is :none_left
   }

@@ -89,6 +89,11 @@ pub State is saved_state.Stored {
     kept_revision =
       tx.keeps_rule("the museum's revision rises with its material", revision_is_right)
     proved require kept_revision
+
+    described_are_shown = museum.shows_all_described(before.museum, after.museum)
+    kept_shown =
+      tx.keeps_rule("everything with a confirmed fact is in the museum", described_are_shown)
+    proved require kept_shown
   }
 }
 
@@ -209,8 +214,8 @@ pub fn State.guess(edit self, name: PlayerName, object: ObjectName, now: Moment)
   // A wrong guess counts only if the object has been in the museum since the riddle was asked.
   claim if (old self).trial_of(name) is some(trial) and not is_right {
     succeeds
-      == (@museum.objects.row(object) is some(exhibit)
-        and exhibit.first_revision <= trial.museum_revision)
+      == (@museum.objects.row(object)?.first_revision is some(first)
+        and first <= trial.museum_revision)
   }
 
   // One that counts is used up.

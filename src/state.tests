@@ -98,9 +98,9 @@ test "a riddle's text can't drop, add, repeat or reverse a clue" {
   expect broken == "a riddle's text says exactly its clues"
 }
 
-test "she won't ask a riddle that was composed before an object was added" {
+test "she won't ask a riddle that was composed before an object entered the museum" {
   var state = game()
-  state.museum.add("saw", "ann", now)
+  worlds.add_on_show(edit state.museum, "saw", "ann")
   expect not state.ask(riddle(1, [(1, :yes)]))
   expect state.line.first() == "ann" and state.archive.asked.size() == 1
 }

@@ -4,11 +4,12 @@ import random
 import ./clues { Clue, WordedClue }
 import ./museum { Museum }
 import ./riddles { Riddle }
+import ./words { ObjectName, PlayerName }
 
 // What players have said about one trait of one object. Only `yes` and `no` are confirmed.
 pub type Said = yes | no | nothing | lone_yes | lone_no | disputed
 
-// A row for each object, and a column for each trait.
+// A row for each object in the museum, and a column for each trait.
 pub type World = List<List<Said>>
 
 pub fn name_of(object: Int) -> Text { "object {object.zero_pad(3)}" }
@@ -72,9 +73,23 @@ pub fn museum_of(world: World) -> Museum {
   museum
 }
 
+// Brings an object into the museum with no facts, by confirming one and taking it back.
+pub fn add_on_show(edit museum: Museum, name: ObjectName, donor: PlayerName) {
+  museum.add(name, donor, Moment.epoch())
+  said = WordedClue { clue: clue(0, true) }
+  for witness in ["ann", "bo"] { _ = museum.vouch(name, said, witness) }
+  for witness in ["ann", "bo"] { _ = museum.retract(name, said.clue, witness) }
+}
+
+// Every third object has a spare in the storeroom. The model knows nothing of those, so each test
+// against it also shows that they make no difference.
 pub fn stock(edit museum: Museum, world: World) {
   for object, row in world {
-    museum.add(name_of(object), "donor-{object}", Moment.epoch())
+    add_on_show(edit museum, name_of(object), "donor-{object}")
+    if object % 3 == 0 {
+      museum.add("{name_of(object)} spare", "donor-{object}", Moment.epoch())
+    }
+
     for column, said in row {
       for witness, holds in voices(said) {
         worded = WordedClue { clue: clue(column, holds) }

@@ -64,6 +64,14 @@ def donate(first):
         donor.ask(f"add thing {thing}", "Added")
 
 
+def admit(witnesses):
+    """Brings every object into the museum, and leaves them all with no facts."""
+    for verb, reply in [("vouch", "Noted"), ("retract", "Retracted")]:
+        for witness in witnesses:
+            for thing in range(OBJECTS):
+                witness.ask(f"{verb} thing {thing} is new", reply)
+
+
 def describe(number):
     """Two witnesses share each slice of the museum, which is up to 100 traits of some objects."""
     witness = Player(f"witness-{number}")
@@ -100,6 +108,10 @@ try:
     start()
     in_parallel("add", donate, range(0, OBJECTS, 100))
     visitor = Player("visitor")
+    for line in ["museum", "notebook"]:
+        [stored] = in_parallel(f"stored {line}", lambda _: visitor.ask(line, "In the storeroom"), [0])
+        assert stored.count("thing") == OBJECTS, stored
+    in_parallel("admit", admit, [[visitor, Player("curator")]])
     in_parallel("full notebook", lambda _: visitor.ask("notebook", "She cannot tell"), [0])
     in_parallel("vouch", describe, range(20 * -(-TRAITS // 100)))
     for line, reply in [
