@@ -339,9 +339,10 @@ const needs_material =
 
 // Ann and Bo stock a museum that has three riddles, of which the comb's is the best. Tia is
 // a traveler.
-fn stock_museum() {
+fn stock_museum(comb_donor: Str = "ann") {
   for name in ["ann", "bo", "tia"] { join(name) }
-  for object in ["comb", "dog", "spoon"] { _ = say("ann", "add {object}") }
+  _ = say(comb_donor, "add comb")
+  for object in ["dog", "spoon"] { _ = say("ann", "add {object}") }
   confirm(["comb has teeth", "comb cannot eat", "dog has teeth", "dog can eat"])
   confirm(["spoon has no teeth", "spoon cannot eat"])
 }
@@ -662,6 +663,22 @@ test "a riddle earns one credit for each player that it relied on" {
       You have 3 passages and 0 credit.
       """
     expect not log_in("ann again", "ann").contains("credit")
+  })
+}
+
+test "credit doesn't show who gave the answer until the riddle ends" {
+  with_server(() => {
+    stock_museum(comb_donor: "tia")
+    everyone = ["ann", "bo", "tia"]
+    scores = everyone.map(name => say(name, "scores"))
+    expect approach("tia") == "* Riddle 1: {comb_riddle}"
+    expect everyone.map(name => say(name, "scores")) == scores
+    expect say("tia", "answer dog") == "No: dog can eat. You have one more guess."
+    expect everyone.map(name => say(name, "scores")) == scores
+
+    ending = each("answer comb", "answer spoon", "give up")
+    expect say("tia", ending).cut('\n').1 == credit_news(1)
+    for name in ["ann", "bo"] { expect hear(name) == credit_news(1) }
   })
 }
 
