@@ -15,8 +15,9 @@ import ./sphinx
 import ./state { database }
 import ./talk
 
-// The claims on `commands.run` say who passes the gate, and there's no way around them.
+// The claims on `commands.run` say who earns what, and there's no way around them.
 claim never uses players.Player.guess except [commands.run]
+claim never uses players.Player.add_credit except [commands.run]
 
 // Outside players.stet, a password's hash is only read to check a login.
 claim never uses players.Player.secret_hash except [sign_in.log_in]

@@ -164,12 +164,12 @@ pub fn State.ask(edit self, riddle: Riddle) -> Bool {
       or (result and first == other and @trial_of(other)?.riddle == riddle)
   }
 
-  // Nobody passes the gate, loses anything or has their open riddle replaced.
+  // Nobody earns or loses anything, or has their open riddle replaced.
   claim every other: PlayerName {
     if old @players.row(other) is some(was) {
       @players.row(other) is some(now)
         and now.passages == was.passages
-        and now.credit >= was.credit
+        and now.credit == was.credit
         and (was.trial is none or now.trial == was.trial)
     } else {
       @players.row(other) is none

@@ -10,15 +10,22 @@ const now = Moment.epoch()
 
 fn riddle(answer: Int, hints: [worlds.Hint]) -> Riddle { worlds.riddle_of(answer, hints) }
 
-// Ann has solved one riddle, and is in line for another.
-fn game() -> State {
-  var state = State { museum: worlds.museum_of(worlds.drawn(["yn", "yy", "nn"])) }
-  for name in ["ann", "donor-0", "donor-1", "donor-2"] { state.add_player(name, "hash") }
-  for column in 0..2 {
-    for witness in 0..2 { state.add_player("witness-{column}-{witness}", "hash") }
+// Everyone who stocked the museum is a player, and so is Ann. The traveler is in line.
+fn new_game(world: worlds.World, traveler: PlayerName) -> State {
+  var state = State { museum: worlds.museum_of(world) }
+  state.add_player("ann", "hash")
+  for object in 0..world.size { state.add_player("donor-{object}", "hash") }
+  for column in 0..world[0].size {
+    for witness in 0..3 { state.add_player("witness-{column}-{witness}", "hash") }
   }
 
-  state.line.join("ann", line.SessionId(0))
+  state.line.join(traveler, line.SessionId(0))
+  state
+}
+
+// Ann has solved one riddle, and is in line for another.
+fn game() -> State {
+  var state = new_game(worlds.drawn(["yn", "yy", "nn"]), "ann")
   expect state.ask(riddle(0, [(0, :yes), (1, :no)]))
   expect state.guess("ann", worlds.name_of(0), now) is :passed
   state.line.join("ann", line.SessionId(0))
@@ -152,8 +159,8 @@ fn game_with_secrets(hash: Str, answer: Int) -> State {
 }
 
 // The reply to a line, even if it's a refusal, and then the news.
-fn told(take state: State, player: PlayerName, typed: Str) -> Text {
-  var draft = state
+fn told(state: State, player: PlayerName, typed: Str) -> Text {
+  var draft = copy state
   reply = match protocol.parse(typed) {
     :query(query) => queries.run(draft, player, query)
     :command(command) => commands.run(edit draft, player, line.SessionId(1), command, now)
@@ -203,4 +210,25 @@ test "nothing that's said depends on a password's hash, or on the answer to an o
       expect may_learn == (said != told(game_with_secrets("one hash", 0), player, typed))
     }
   }
+}
+
+// The test above swaps the answer afterwards, so it can't see a trace that asking leaves.
+test "whichever riddle she asks, nothing that's said differs but its text" (seed: u64) {
+  world = worlds.random_world(seed)
+  var transcripts = Set<Text>()
+  for (answer, hints) in worlds.good_riddles(world) {
+    var state = new_game(world, "donor-0"), transcript = ""
+    expect state.ask(riddle(answer, hints))
+    for player in ["donor-0", "donor-1", "witness-0-0"] {
+      for typed in lines_to_try {
+        may_learn =
+          player == "donor-0" and (typed.starts_with("answer object") or typed == "give up")
+        if not may_learn { transcript.add(told(state, player, typed)) }
+      }
+    }
+
+    transcripts.add(transcript.replace(state.player("donor-0").open_trial().recital, ""))
+  }
+
+  expect transcripts.size <= 1
 }

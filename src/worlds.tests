@@ -146,6 +146,18 @@ pub fn hint_sets(row: [Said]) -> List<List<Hint>> {
   sets[1..]
 }
 
+// Each good riddle's answer and clues.
+pub fn good_riddles(world: World) -> List<(Int, List<Hint>)> {
+  var found = List<(Int, List<Hint>)>()
+  for answer, row in world {
+    for hints in hint_sets(row) {
+      if is_good_riddle(world, answer, hints) { found.push((answer, hints)) }
+    }
+  }
+
+  found
+}
+
 pub fn riddle_of(answer: Int, hints: [Hint]) -> Riddle {
   clues = hints.map(((column, said)) => clue(column, said is :yes))
   Riddle { answer: name_of(answer), clues: clues.sorted() }
