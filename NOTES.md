@@ -11,9 +11,6 @@
 - **May she give up a search?** Here she doesn't. Once the riddles of a contrived museum of 32
   objects are all asked, making sure of that takes exponential time. Those in line hear nothing, and
   a core is busy while they wait. With a time limit, she might ask for material with a riddle left.
-- **Should credit wait until a riddle ends?** Here it comes as the riddle is asked, so the news or
-  `scores` can show who gave its answer. That's a hint, and tells a traveler the answer if all that
-  they've contributed is that object. Waiting would give no credit for a riddle that's abandoned.
 - **When is a fact confirmed?** Here, when two more players vouch for it than against it.
 - **Does an object with unknown facts "fit" a riddle?** Here it might, so it has to be ruled out by
   a confirmed fact. A blank object in the museum therefore stops all riddles until it's described.
@@ -51,10 +48,10 @@
     No one player can erase a fact that the others confirm, even by disputing it first.
 11. The museum's revision rises whenever an object enters or leaves it, or a confirmed fact comes or
     goes.
-12. No reply gives away a password's hash, or tells the answer to a riddle that's still open, apart
-    from the hint that credit gives.
+12. No reply or news gives away a password's hash, or the answer to a riddle that's still open.
 13. Nothing in the storeroom ever keeps me from getting a riddle, and everything with a confirmed
     fact is in the museum.
+14. I get exactly one credit for each finished riddle that used my material, even across a crash.
 
 ## Other rules
 - A museum of fewer than two objects has no riddles.
@@ -79,8 +76,10 @@
   removed, doesn't use up a guess. The answer is accepted even if it has been removed.
 - Two wrong guesses, or giving up, spends the riddle and keeps the traveler out of line for 30 s. A
   solver may get in line again at once.
-- When a riddle is asked, one credit goes to each player who gave its answer, or is on the winning
-  side of a confirmed fact about one of its clues, for any object.
+- A riddle's contributors are decided when it's asked. They're the player who gave its answer, and
+  those on the winning side of a confirmed fact about one of its clues, for any object.
+- Credit and its news come when the riddle is solved, failed or given up. One that's never finished
+  gives none, and nor does one that an earlier build asked, and so has already credited.
 - Before sign-in, a failed login, a line that isn't a command or five minutes of silence closes the
   connection.
 - The limits are 256 bytes a line (257 before sign-in), 250 bytes for a name and password together,

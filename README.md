@@ -76,6 +76,9 @@ panics. They begin once a line has been read as a command from a signed-in playe
   command can call the method that awards one. No command touches another player's riddle. A wrong
   guess is used up if the object has been in the museum since the riddle was asked, and is otherwise
   refused.
+- When a riddle ends, each contributor who was noted as it was asked gets exactly one credit. Asking
+  gives none, and no command gives any other, or changes who was noted. Finding the contributors is
+  only tested.
 - A fact is confirmed exactly when two more players are for it than against it, or the reverse.
 - Vouching or retracting changes that player's voice on one fact that the line can be read as, and
   no other voice. No other command changes another player's voice, except that removing an object
@@ -103,9 +106,9 @@ panics. They begin once a line has been read as a command from a signed-in playe
   with up to six objects. That her first search finds a first riddle, with up to 31. Every line of
   the notebook, with up to 130.
 - With simulated crashes, bad disks and races: that a riddle isn't lost or repeated, that a passage
-  is kept and earned once, that a wrong guess stays used, and that no voice is lost.
-- By changing a secret: that replies don't depend on a password's hash, or give away the answer to
-  a riddle that's still open. That leaves out credit, which can show who gave the answer.
+  or a credit is kept and earned once, that a wrong guess stays used, and that no voice is lost.
+- By changing a secret: that replies and news don't depend on a password's hash, or give away the
+  answer to a riddle that's still open.
 - By examples: reading commands, that facts which players can type pass the check of a riddle's
   text, signing in, the order of the line, that a stumped sphinx wakes at a new revision, that she
   stops trying harder when nobody waits, who gets credit, and the limits.

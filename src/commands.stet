@@ -107,6 +107,12 @@ pub fn run(
     }
   }
 
+  claim if succeeds and command is :remove(object) {
+    state.museum.objects.row(object) is none and state.museum.facts.count_in(:under(object)) == 0
+  }
+
+  claim if succeeds { museum.has_right_revision(old state.museum, state.museum) }
+
   // A player passes the gate if they name their own riddle's answer, and nobody passes otherwise.
   claim every name: PlayerName {
     spec is_solver = name == player
@@ -141,6 +147,9 @@ pub fn run(
     state.trial_of(name) == (old state).trial_of(name)
       or (name == player and command is :answer(_) | :give_up)
   }
+
+  // Credit is given once, as a riddle ends, to those who were noted when it was asked.
+  claim state.settles_credit(old state, player)
 
   match command {
     :add(object) => {

@@ -337,14 +337,18 @@ const comb_riddle = "I have teeth, but I cannot eat. What am I?"
 const needs_material =
   "* The sphinx needs material. You keep your place. To help her, type: notebook"
 
+const sample_facts = [
+  "comb has teeth", "comb cannot eat", "dog has teeth", "dog can eat", "spoon has no teeth",
+  "spoon cannot eat",
+]
+
 // Ann and Bo stock a museum that has three riddles, of which the comb's is the best. Tia is
 // a traveler.
 fn stock_museum(comb_donor: Str = "ann") {
   for name in ["ann", "bo", "tia"] { join(name) }
   _ = say(comb_donor, "add comb")
   for object in ["dog", "spoon"] { _ = say("ann", "add {object}") }
-  confirm(["comb has teeth", "comb cannot eat", "dog has teeth", "dog can eat"])
-  confirm(["spoon has no teeth", "spoon cannot eat"])
+  confirm(sample_facts)
 }
 
 fn credit_news(credit: Int) -> Text {
@@ -385,7 +389,7 @@ test "a stumped sphinx says so once, and serves the line in order when she has m
     confirm(["saw has teeth"])  // It could still be a comb or a dog.
     expect hear("zed") == "* Riddle 1: I have no teeth. What am I?"
     expect hear("cy") == ""
-    expect hear("ann") == credit_news(1)
+    expect hear("ann") == ""
 
     confirm(["saw cannot eat"])
     expect hear("cy") == "* Riddle 2: I can eat. What am I?"
@@ -469,7 +473,6 @@ test "a riddle is judged by the museum as it stood when asked" {
   with_server(() => {
     stock_museum()
     _ = approach("tia")
-    for name in ["ann", "bo"] { expect hear(name) == credit_news(1) }
     _ = say("bo", "add saw")
     confirm(["saw has teeth", "saw cannot eat", "dog cannot eat"])
     for statement in ["comb has teeth", "comb cannot eat"] { _ = say("bo", "retract {statement}") }
@@ -576,7 +579,6 @@ test "what was in the storeroom when she asked uses no guess, even once it's in 
     stock_museum()
     expect act("ann", "add rope") and act("ann", "add kite")
     _ = approach("tia")
-    for name in ["ann", "bo"] { expect hear(name) == credit_news(1) }
     confirm(["kite has no teeth"])
     expect say("bo", "museum")
       == "The museum holds 4 objects: comb, dog, kite, spoon." + storeroom("rope")
@@ -650,8 +652,8 @@ test "a riddle earns one credit for each player that it relied on" {
     _ = say("idler", "vouch comb is black")
 
     _ = approach("tia")
-    expect hear("backer") == credit_news(1) and hear("liar") == "" and hear("idler") == ""
     _ = say("tia", "answer comb")
+    expect hear("backer") == credit_news(1) and hear("liar") == "" and hear("idler") == ""
     for _ in 0..2 {
       answer = if approach("tia").contains("I can eat") { "dog" } else { "spoon" }
       expect say("tia", "answer {answer}").starts_with("Yes")
@@ -682,6 +684,38 @@ test "credit doesn't show who gave the answer until the riddle ends" {
   })
 }
 
+// The leading contributors, as `scores` gives them on this connection.
+fn contributors(connection: Str) -> Text {
+  scores = say(connection, "scores")
+  (scores.cut_text("Contributors: ").1 else panic("no scores")).cut('\n').0
+}
+
+test "who gets credit is decided when she asks, and a crash doesn't change it" {
+  with_server(() => {
+    stock_museum()
+    join("di")
+    _ = approach("tia")
+    for fact in sample_facts {
+      expect act("di", "vouch {fact}") and act("bo", "retract {fact}")
+    }
+
+    restart(["tia"])
+    expect act("tia", "give up") and contributors("tia") == "ann 1, bo 1"
+    restart(["tia"])
+    expect contributors("tia") == "ann 1, bo 1"
+  })
+}
+
+test "contributors who end their riddles at once each get credit for both" {
+  with_server(() => {
+    stock_museum()
+    for name in ["ann", "bo"] { expect approach(name).starts_with("* Riddle") }
+    lines = [("ann", "answer comb"), ("bo", "give up")]
+    _ = simulate(only: [], () => tasks.map(lines, ((name, line)) => say(name, line)))
+    expect say("tia", "scores").starts_with("Solvers: ann 1\nContributors: ann 2, bo 2\n")
+  })
+}
+
 // ## Failures
 
 // These run many times, each with a different fault inside `simulate`: a crash, a power loss, a
@@ -698,6 +732,7 @@ test "whatever fails, a riddle that was heard stays with its traveler and isn't 
 
     join("cy")
     expect approach("cy").contains(comb_riddle) == not has_riddle
+    expect act("cy", "give up") and act("tia again", "give up") == has_riddle
     expect say("cy", "scores").contains(if has_riddle { "ann 2, bo 2" } else { "ann 1, bo 1" })
   })
 }
@@ -714,6 +749,23 @@ test "whatever fails, an answer earns its passage once, and a confirmed one is k
     expect not (is_open and reply == comb_is_right)
     if is_open { expect say("tia again", "answer comb") == comb_is_right }
     expect say("tia again", "scores").ends_with("You have 1 passage and 0 credit.")
+  })
+}
+
+test "whatever fails, credit comes once, and only with the end of its riddle" {
+  with_server(() => {
+    stock_museum()
+    _ = approach("tia")
+    _ = say("tia", "answer dog")
+    ending = each("answer comb", "answer spoon", "give up")
+    _ = simulate(() => say("tia", ending))
+
+    restart(["tia"])
+    if act("tia", "riddle") {
+      expect contributors("tia") == "nobody yet" and act("tia", ending)
+    }
+
+    expect contributors("tia") == "ann 1, bo 1"
   })
 }
 

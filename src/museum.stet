@@ -109,6 +109,7 @@ pub fn shows_all_described(before: Museum, after: Museum) -> Bool {
 // Puts a new object in the storeroom.
 pub fn Museum.add(edit self, name: ObjectName, donor: PlayerName, now: Moment) {
   claim @has_same_material(old self) and @is_revised_from(old self)
+  claim has_right_revision(old self, self)
 
   // No riddle counts it as a choice.
   claim if succeeds { @objects.row(name) is not none and not @is_on_show(name) }
@@ -129,6 +130,7 @@ pub fn Museum.has_kept(self, name: ObjectName, since: Int) -> Bool {
 // sphinx for good if it couldn't be removed.
 pub fn Museum.remove(edit self, name: ObjectName, player: PlayerName, now: Moment) {
   claim @is_revised_from(old self)
+  claim has_right_revision(old self, self)
 
   // Its unconfirmed facts go with it, so a later object of that name doesn't inherit them.
   claim if succeeds {
@@ -144,8 +146,12 @@ pub fn Museum.remove(edit self, name: ObjectName, player: PlayerName, now: Momen
     @confirmed(object, about) == (old self).confirmed(object, about)
   }
 
-  claim every object: ObjectName {
-    @is_on_show(object) == ((old self).is_on_show(object) and (fails or object != name))
+  claim if succeeds {
+    @objects.differs_only_at(old @objects, name)
+      and @objects.row(name) is none
+      and @facts.count_in(:under(name)) == 0
+  } else {
+    identical(self, old self)
   }
 
   // It goes exactly when no fact about it is confirmed, with this player's voice or without, and
@@ -272,6 +278,7 @@ pub fn Museum.word(self, object: ObjectName, clue: Clue) -> WordedClue {
 // Replaces whatever the witness said before about this trait of the object. Returns the fact.
 pub fn Museum.vouch(edit self, object: ObjectName, said: WordedClue, witness: PlayerName) -> Fact {
   claim @is_revised_from(old self)
+  claim has_right_revision(old self, self)
   claim if succeeds {
     @has_one_new_voice(old self, object, said.clue.about, witness, said.clue.holds)
   } else {
@@ -279,6 +286,12 @@ pub fn Museum.vouch(edit self, object: ObjectName, said: WordedClue, witness: Pl
   }
 
   claim @admits_on_confirming(old self, object, said.clue.about)
+
+  claim every other: PlayerName {
+    if other != witness and @voice(object, said.clue.about, other) == true {
+      @worded(object, said.clue) == (old self).worded(object, said.clue)
+    }
+  }
 
   // Only an unknown object or a crowded label is a reason to refuse.
   claim if @objects.row(object) is none {
@@ -310,6 +323,7 @@ pub fn Museum.has_vouched(self, object: ObjectName, said: Clue, witness: PlayerN
 // Takes back what the witness said. Returns the fact.
 pub fn Museum.retract(edit self, object: ObjectName, said: Clue, witness: PlayerName) -> Fact {
   claim @is_revised_from(old self)
+  claim has_right_revision(old self, self)
   claim succeeds == ((old self).voice(object, said.about, witness) == said.holds)
   claim if succeeds {
     @has_one_new_voice(old self, object, said.about, witness, none)

@@ -30,7 +30,7 @@ pub type Player {
   password_hash: Text,
   pub readonly trial: Trial? = none,
   pub readonly passages: Size = 0,
-  pub readonly credit: Size = 0,  // the number of riddles that they contributed to
+  pub readonly credit: Size = 0,  // the number of finished riddles that they contributed to
   turned_away_at: Moment? = none,
 }
   claim every method except [guess] { @passages == old @passages }
@@ -93,6 +93,14 @@ pub fn Player.give_up(edit self, now: Moment) {
 }
 
 pub fn Player.add_credit(edit self) { @credit += 1 }
+
+// The player has this much more credit than before, and nothing else about them has changed.
+pub spec fn is_credited(before: Player?, after: Player?, amount: Int) -> Bool {
+  was = before else return after is none and amount == 0
+  after is some(now)
+    and now.credit == was.credit + amount
+    and now == Player { ..was, credit: now.credit }
+}
 
 // ## Rules for every saved change
 // Each is given a player before and after it, or none if there was or is no such player.

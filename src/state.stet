@@ -19,6 +19,11 @@ pub type State {
   pub museum: Museum = Museum(),
   pub line: Line = Line(),
   pub readonly archive: Archive = Archive(),
+
+  // Who will be credited when each traveler's riddle ends. It's private, since it hints at the
+  // answer. It may name every player, so it isn't in the Trial, which is saved again at each
+  // credit.
+  credit_due: store.Table<PlayerName, Set<PlayerName>> = store.Table(),
 }
 
 pub State is store.Tables
@@ -133,7 +138,28 @@ pub spec fn State.trial_of(self, name: PlayerName) -> Trial? { @players.row(name
 
 pub spec fn State.passages_of(self, name: PlayerName) -> Int { @players.row(name)?.passages else 0 }
 
-// Asks the first traveler in line this riddle, and credits its contributors. Returns false, and
+pub spec fn State.credit_of(self, name: PlayerName) -> Int { @players.row(name)?.credit else 0 }
+
+// Whether this player will be credited when the traveler's riddle ends.
+pub spec fn State.is_owed(self, name: PlayerName, traveler: PlayerName) -> Bool {
+  @credit_due.row(traveler) is some(contributors) and contributors.has(name)
+}
+
+// If the traveler's riddle has ended since `before`, each player who was owed for it has one more
+// credit, and is owed no longer. Nothing else has changed about credit, or about the other players.
+pub spec fn State.settles_credit(self, before: State, traveler: PlayerName) -> Bool {
+  has_ended = before.trial_of(traveler) is not none and @trial_of(traveler) is none
+  @credit_due.differs_only_at(before.credit_due, traveler) and every name: PlayerName {
+    was_owed = before.is_owed(name, traveler)
+    earned = Int(was_owed and has_ended)
+    @is_owed(name, traveler) == (was_owed and not has_ended)
+      and @credit_of(name) == before.credit_of(name) + earned
+      and (name == traveler
+        or players.is_credited(before.players.row(name), @players.row(name), earned))
+  }
+}
+
+// Asks the first traveler in line this riddle, and notes its contributors. Returns false, and
 // changes nothing, if nobody is waiting, or if the riddle has been asked or isn't fair in the
 // museum as it is now.
 pub fn State.ask(edit self, riddle: Riddle) -> Bool {
@@ -176,10 +202,21 @@ pub fn State.ask(edit self, riddle: Riddle) -> Bool {
     }
   }
 
+  // Its contributors are decided now, and those of other riddles stay as they were.
+  claim every other: PlayerName, traveler: PlayerName {
+    @is_owed(other, traveler)
+      == if result and first == traveler {
+        riddles.contributors(@museum, riddle).has(other)
+      } else {
+        (old self).is_owed(other, traveler)
+      }
+  }
+
   name = @line.first() else return false
   if not @archive.record(@museum, riddle) { return false }
 
   recital = clues.recite(riddle.clues.map(clue => @museum.word(riddle.answer, clue)))
+  prove recital == clues.riddle_text(riddle.clues.map(clue => @museum.worded(riddle.answer, clue)))
   var player = @player(name)
   player.begin_trial(Trial {
     number: @archive.asked.size(),
@@ -189,13 +226,8 @@ pub fn State.ask(edit self, riddle: Riddle) -> Bool {
   })
 
   @players.put(name, player)
+  @credit_due.put(name, riddles.contributors(@museum, riddle))
   @line.leave(name) catch _ { panic("the first traveler is in line") }
-  for contributor in riddles.contributors(@museum, riddle) {
-    if not @players.update(contributor, it => it.add_credit()) {
-      panic("a contributor is a player")
-    }
-  }
-
   true
 }
 
@@ -224,6 +256,7 @@ pub fn State.guess(edit self, name: PlayerName, object: ObjectName, now: Moment)
       == if trial.is_last_guess { none } else { some(Trial { ..trial, is_last_guess: true }) }
   }
 
+  claim @settles_credit(old self, name) and identical(@museum, old @museum)
   claim if fails { identical(self, old self) }
 
   var player = @player(name)
@@ -234,11 +267,44 @@ pub fn State.guess(edit self, name: PlayerName, object: ObjectName, now: Moment)
 
   judgment = player.guess(object, now)
   @players.put(name, player)
+  if player.trial is none { @give_credit(name) }
   judgment
 }
 
 pub fn State.give_up(edit self, name: PlayerName, now: Moment) {
+  claim if (old self).trial_of(name) is not none { @settles_credit(old self, name) }
+  claim identical(@museum, old @museum)
+
   var player = @player(name)
   player.give_up(now)
   @players.put(name, player)
+  @give_credit(name)
+}
+
+// Credits the contributors to the traveler's riddle, which has just ended.
+fn State.give_credit(edit self, traveler: PlayerName) {
+  claim every name: PlayerName {
+    players.is_credited(
+      old @players.row(name),
+      @players.row(name),
+      Int((old self).is_owed(name, traveler)),
+    )
+  }
+
+  claim @credit_due.differs_only_at(old @credit_due, traveler) and @credit_due.row(traveler) is none
+  claim identical(self, State { ..old self, players: @players, credit_due: @credit_due })
+
+  // A riddle from before `credit_due` was kept has no row, and gave its credit when it was asked.
+  contributors = @credit_due.get(traveler) else return
+  @credit_due.remove(traveler)
+  for contributor in contributors {
+    invariant every name: PlayerName {
+      spec is_done = contributors.has(name) and not _rest.has(name)
+      players.is_credited(old @players.row(name), @players.row(name), Int(is_done))
+    }
+
+    if not @players.update(contributor, it => it.add_credit()) {
+      panic("a contributor is a player")
+    }
+  }
 }
