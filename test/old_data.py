@@ -1,0 +1,45 @@
+#!/usr/bin/env python3
+"""Opens data that was saved by the last build without a storeroom.
+
+It has README.md's sample museum, Cy's open riddle with its credit given, and a kite with no facts
+that was added after that. This isn't a scene, since those can't check a real password's hash.
+"""
+import os
+import shutil
+import socket
+import subprocess
+from pathlib import Path
+
+PORT = int(os.environ["PORT"])
+
+TYPED = """\
+login cy sand and stone
+museum
+answer kite
+answer comb
+scores
+quit
+"""
+
+EXPECTED = """\
+* Riddle 1: I have teeth, but I cannot eat. What am I?
+The museum holds 4 objects: comb, dog, kite, spoon.
+! That wasn't in the museum when she asked, so it doesn't count. Type: museum
+Yes, comb. The gate swings open, and you enter the city. You have earned 1 passage.
+Solvers: cy 1
+Contributors: ann 1, bo 1
+You have 1 passage and 0 credit.
+Farewell.
+"""
+
+shutil.copytree(Path(__file__).parent / "before-storeroom", "data")
+command = [os.environ["PROGRAM"], "--listen", f"127.0.0.1:{PORT}", "--data", "data"]
+server = subprocess.Popen(command, stdout=subprocess.PIPE)
+try:
+    assert server.stdout.readline().startswith(b"listening"), "the server didn't start"
+    connection = socket.create_connection(("127.0.0.1", PORT), timeout=60)
+    connection.sendall(TYPED.encode())
+    heard = connection.makefile("r").read()
+    assert heard.endswith(EXPECTED), heard
+finally:
+    server.kill()
