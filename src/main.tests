@@ -2,7 +2,7 @@
 import random
 import tasks
 import server/scenarios {
-  checkpoint, close, power_loss, send_sigterm, set_disk_fault, start, wait, write_bytes,
+  checkpoint, close, move_clock, power_loss, send_sigterm, set_disk_fault, start, wait, write_bytes,
 }
 import ./worlds { Hint, Said }
 
@@ -713,6 +713,58 @@ test "contributors who end their riddles at once each get credit for both" {
     lines = [("ann", "answer comb"), ("bo", "give up")]
     _ = simulate(only: [], () => tasks.map(lines, ((name, line)) => say(name, line)))
     expect say("tia", "scores").starts_with("Solvers: ann 1\nContributors: ann 2, bo 2\n")
+  })
+}
+
+// ## A day's riddles
+
+const come_back_tomorrow = "! She has asked you 100 riddles today. Come back after midnight UTC."
+
+// The ball has 21 parts, and each of three other objects lacks 7 of them. That makes 343 riddles,
+// and the ball answers them all.
+fn stock_many_riddles() {
+  for name in ["ann", "bo", "tia"] { join(name) }
+  for object in ["ball", "thing 0", "thing 1", "thing 2"] { expect act("ann", "add {object}") }
+  for part in 0..21 {
+    confirm(["ball has part {part}", "thing {part % 3} has no part {part}"])
+  }
+}
+
+fn solve_riddles(connection: Str, count: Int) {
+  for _ in 0..count {
+    expect approach(connection).starts_with("* Riddle") and act(connection, "answer ball")
+  }
+}
+
+fn server_time() -> Moment { Moment.from_ms(checkpoint().at) }
+
+test "a player is asked 100 riddles in a day, and more from midnight UTC" {
+  with_server(() => {
+    stock_many_riddles()
+    solve_riddles("tia", 99)
+    expect approach("tia").starts_with("* Riddle 100:")
+    expect say("tia", "wait").starts_with("! You already have a riddle.")
+    if each(true, false) {
+      expect act("tia", "answer ball")
+    } else {
+      expect act("tia", "give up") and say("tia", "wait").starts_with("! She turned you away.")
+      wait(30s)
+    }
+
+    expect say("tia", "wait") == come_back_tomorrow
+    _ = log_in("tia again", "tia")
+    expect say("tia again", "wait") == come_back_tomorrow
+    restart(["tia"])
+    expect say("tia", "wait") == come_back_tomorrow
+
+    expect act("tia", "vouch ball is round")
+    join("di")
+    solve_riddles("di", 1)
+
+    move_clock(server_time().round_up(24h) - server_time() - 1s)
+    expect say("tia", "wait") == come_back_tomorrow
+    wait(1s)
+    solve_riddles("tia", 1)
   })
 }
 
