@@ -1,6 +1,7 @@
 // These tests run the real main on a simulated network, disk and clock.
 import random
 import tasks
+import time
 import server/scenarios {
   checkpoint, close, move_clock, power_loss, send_sigterm, set_disk_fault, start, wait, write_bytes,
 }
@@ -765,6 +766,44 @@ test "a player is asked 100 riddles in a day, and more from midnight UTC" {
     expect say("tia", "wait") == come_back_tomorrow
     wait(1s)
     solve_riddles("tia", 1)
+  })
+}
+
+test "however riddles end and the clock moves, each player has exactly 100 for each date" (
+  seed: u64,
+) {
+  set_time_limit(120s)
+  with_server(() => {
+    var rng = random.new(seed), asked = Map<(Text, time.Date), Int>()
+    travelers: List<Text> = ["tia", "cy"]
+    stock_many_riddles()
+    join("cy")
+    solve_riddles("tia", 97)
+    asked[("tia", time.date(server_time()))] = 97
+
+    for _ in 0..30 {
+      name = travelers[if rng.chance(0.8) { 0 } else { 1 }]
+      edit count = asked.get_or_insert((name, time.date(server_time())), 0)
+      has_riddle = count < 100
+      if has_riddle {
+        expect approach(name).starts_with("* Riddle")
+        count += 1
+      } else {
+        expect say(name, "wait") == come_back_tomorrow
+      }
+
+      if rng.chance(0.2) { move_clock(12h * rng.between(-2, 2)) }
+      if rng.chance(0.05) { restart(travelers) }
+      if has_riddle {
+        match rng.below(3) {
+          0 => expect act(name, "answer ball")
+          1 => expect act(name, "answer thing 0") and act(name, "answer thing 1")
+          else => expect act(name, "give up")
+        }
+      }
+
+      wait(30s)
+    }
   })
 }
 
