@@ -52,6 +52,7 @@
 13. Nothing in the storeroom ever keeps me from getting a riddle, and everything with a confirmed
     fact is in the museum.
 14. I get exactly one credit for each finished riddle that used my material, even across a crash.
+15. I'm asked at most 100 riddles in a calendar day, by UTC, across connections and restarts.
 
 ## Other rules
 - A museum of fewer than two objects has no riddles.
@@ -76,6 +77,10 @@
   removed, doesn't use up a guess. The answer is accepted even if it has been removed.
 - Two wrong guesses, or giving up, spends the riddle and keeps the traveler out of line for 30 s. A
   solver may get in line again at once.
+- A riddle counts on the day when it's asked, however it ends. Those asked before there was a daily
+  limit don't count. Any other refusal of `wait` comes before the one for that limit.
+- If the clock is set back to a day whose riddles a traveler in line has used up, they lose their
+  place when their turn comes. They hear why at their next `wait`.
 - A riddle's contributors are decided when it's asked. They're the player who gave its answer, and
   those on the winning side of a confirmed fact about one of its clues, for any object.
 - Credit and its news come when the riddle is solved, failed or given up. One that's never finished

@@ -46,7 +46,8 @@ Bo types `join bo wind and water` and the same six `vouch` lines, and then goes 
 | `scores`, `help`, `quit` | see the leaders, list the commands, or disconnect |
 
 A new object waits in the storeroom, where it plays no part in riddles. It enters the museum when a
-fact about it, or a denial, is first confirmed, and then stays until it's removed.
+fact about it, or a denial, is first confirmed, and then stays until it's removed. Contributors get
+their credit when a riddle ends. A player is asked at most 100 riddles in a calendar day, by UTC.
 
 A line that begins with `*` is news, and can come at any time. One that begins with `!` is a refusal.
 Everything but the line at the gate is saved in the data folder. The connection isn't encrypted, so
@@ -64,6 +65,7 @@ panics. They begin once a line has been read as a command from a signed-in playe
   the fair ones. The search isn't proved.
 - Its set of clues wasn't in her archive, in any order or for any answer, and now is. No entry there
   is ever altered or lost. It goes to just one traveler, who starts with two guesses.
+- It's counted for that traveler on that date, by UTC. No count falls, and no riddle takes one past 100.
 - An open riddle keeps its clues, text and answer, and never gets a guess back. It ends only with a
   passage, or with its traveler being turned away.
 - Passages rise only by one, as a riddle ends. Nobody's passages or credit fall.
@@ -89,7 +91,8 @@ panics. They begin once a line has been read as a command from a signed-in playe
 - An object enters the museum only with a confirmed fact. No command makes a fair riddle unfair
   unless it changes what's confirmed, so nothing in the storeroom does. That the search ignores the
   storeroom is only tested.
-- A fair, new riddle that she proposes is always asked if someone is waiting.
+- A fair, new riddle that she proposes is always asked if the first in line has had fewer than 100
+  that day, and it counts just once. After 100, `wait` is refused. Nothing else is for that reason.
 - A riddle's text is one clause for each checked clue, affirmed or denied as the clue is. That text
   is the reply to `riddle`, and is in the news for a connection that hasn't heard it. The proof takes
   a fact's own words and article as they were saved, and stops before the socket.
@@ -104,7 +107,7 @@ panics. They begin once a line has been read as a command from a signed-in playe
 ## What's only tested
 - Against a plain model: that she finds a riddle whenever one is left, and which ones she prefers,
   with up to six objects. That her first search finds a first riddle, with up to 31. Every line of
-  the notebook, with up to 130.
+  the notebook, with up to 130. Each day's 100 riddles, across restarts and jumps of the clock.
 - With simulated crashes, bad disks and races: that a riddle isn't lost or repeated, that a passage
   or a credit is kept and earned once, that a wrong guess stays used, and that no voice is lost.
 - By changing a secret: that replies and news don't depend on a password's hash, or give away the
@@ -122,6 +125,7 @@ test/old_data.py opens a game that was saved before there was a storeroom.
 - **main**, **talk**, **sign_in**, **session** and **news** run the server and each connection.
 - **protocol**, **words** and **clues** read lines, and **commands**, **queries**, **notebook** and
   **wording** reply to them.
-- **state** is the saved game, made of **museum**, **facts**, **players**, **line** and **archive**.
+- **state** is the saved game, made of **museum**, **facts**, **players**, **line**, **archive** and
+  **tally**.
 - **sphinx** runs in the background. She searches a **catalog** with **compose**, and **riddles**
   decides whether the result is fair. **hearing** checks its text.

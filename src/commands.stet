@@ -151,6 +151,11 @@ pub fn run(
   // Credit is given once, as a riddle ends, to those who were noted when it was asked.
   claim state.settles_credit(old state, player)
 
+  // After the day's 100 riddles `wait` is refused, and nothing else is refused for that reason.
+  spec is_over_limit = command is :wait and (old state).tally.asked_today(player, now) >= 100
+  claim if is_over_limit { fails } else { never fails Refusal.too_many_riddles }
+  claim identical(state.tally, old state.tally)
+
   match command {
     :add(object) => {
       state.museum.add(object, player, now)
@@ -177,6 +182,7 @@ pub fn run(
     :wait => {
       state.player(player).check_may_wait(now)
       state.line.join(player, session)
+      if state.tally.is_at_limit(player, now) { fail Refusal.too_many_riddles }
       "You are number {state.line.size()} in line."
     }
     :leave => {

@@ -769,12 +769,31 @@ test "a player is asked 100 riddles in a day, and more from midnight UTC" {
   })
 }
 
+test "a riddle counts on the day when it's asked, and not when its traveler got in line" {
+  with_server(() => {
+    stock_many_riddles()
+    join("cy")
+    solve_riddles("tia", 100)
+    for name in ["ann", "bo"] { expect hear(name).ends_with(credit_news(100)) }
+    expect act("ann", "add kite")
+    confirm(["kite can fly"])
+
+    move_clock(24h)
+    for name in ["tia", "cy"] { expect approach(name) == needs_material }
+    move_clock(-24h)
+    confirm(["ball cannot fly"])
+    expect hear("cy").starts_with("* Riddle 101:")
+    expect say("tia", "wait") == come_back_tomorrow
+  })
+}
+
 test "however riddles end and the clock moves, each player has exactly 100 for each date" (
   seed: u64,
 ) {
   set_time_limit(120s)
   with_server(() => {
     var rng = random.new(seed), asked = Map<(Text, time.Date), Int>()
+    var kept_out_until = Map<Text, Moment>()
     travelers: List<Text> = ["tia", "cy"]
     stock_many_riddles()
     join("cy")
@@ -784,10 +803,13 @@ test "however riddles end and the clock moves, each player has exactly 100 for e
     for _ in 0..30 {
       name = travelers[if rng.chance(0.8) { 0 } else { 1 }]
       edit count = asked.get_or_insert((name, time.date(server_time())), 0)
-      has_riddle = count < 100
+      is_kept_out = kept_out_until.get(name) is some(end) and server_time() < end
+      has_riddle = count < 100 and not is_kept_out
       if has_riddle {
         expect approach(name).starts_with("* Riddle")
         count += 1
+      } else if is_kept_out {
+        expect say(name, "wait").starts_with("! She turned you away.")
       } else {
         expect say(name, "wait") == come_back_tomorrow
       }
@@ -795,7 +817,9 @@ test "however riddles end and the clock moves, each player has exactly 100 for e
       if rng.chance(0.2) { move_clock(12h * rng.between(-2, 2)) }
       if rng.chance(0.05) { restart(travelers) }
       if has_riddle {
-        match rng.below(3) {
+        ending = rng.below(3)
+        if ending != 0 { kept_out_until[name] = server_time() + 30s }
+        match ending {
           0 => expect act(name, "answer ball")
           1 => expect act(name, "answer thing 0") and act(name, "answer thing 1")
           else => expect act(name, "give up")

@@ -4,7 +4,7 @@ import ./refusal { Refusal }
 import ./riddles { Riddle }
 import ./words { ObjectName }
 
-// Without a pause, one player could use up all her riddles in a moment by giving up on each.
+// Without a pause, a player could waste a day's riddles in a moment by giving up on each.
 const time_turned_away = 30s
 
 // A riddle that has been asked of one traveler. It's theirs until it ends, even if they disconnect.

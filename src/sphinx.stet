@@ -30,7 +30,7 @@ fn take_turn(stumped_at: Int?) -> Int? {
   if revision != stumped_at {
     match think(snapshot, compose.usual_effort) {
       :found(riddle) => {
-        _ = change((state, _) => state.ask(riddle))  // If it has gone stale, she starts again.
+        _ = change((state, now) => state.ask(riddle, now))  // If it's stale, she starts again.
         return none
       }
       :needs_effort => return none

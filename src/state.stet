@@ -1,4 +1,5 @@
 // The stored game, and the rules that every change to it has to follow.
+import time
 import server/rules
 import server/saved_state
 import server/store
@@ -10,6 +11,7 @@ import ./museum { Museum }
 import ./players { Judgment, Player, Trial }
 import ./refusal { Refusal }
 import ./riddles { Riddle }
+import ./tally { Tally }
 import ./words { ObjectName, PlayerName }
 
 const max_players = 10_000
@@ -19,6 +21,7 @@ pub type State {
   pub museum: Museum = Museum(),
   pub line: Line = Line(),
   pub readonly archive: Archive = Archive(),
+  pub readonly tally: Tally = Tally(),
 
   // Who will be credited when each traveler's riddle ends. It's private, since it hints at the
   // answer. It may name every player, so it isn't in the Trial, which is saved again at each
@@ -99,6 +102,19 @@ pub State is saved_state.Stored {
     kept_shown =
       tx.keeps_rule("everything with a confirmed fact is in the museum", described_are_shown)
     proved require kept_shown
+
+    riddles_are_counted = tally.never_falls(before.tally, after.tally)
+      and after.players.all_changes(before.players, (name, was, now) => {
+        if was?.trial is none and now?.trial is not none {
+          before.tally.asked_today(name, tx.now) < after.tally.asked_today(name, tx.now) <= 100
+        } else {
+          true
+        }
+      })
+
+    kept_limit =
+      tx.keeps_rule("nobody is asked more than 100 riddles in a day", riddles_are_counted)
+    proved require kept_limit
   }
 }
 
@@ -161,11 +177,12 @@ pub spec fn State.settles_credit(self, before: State, traveler: PlayerName) -> B
 
 // Asks the first traveler in line this riddle, and notes its contributors. Returns false, and
 // changes nothing, if nobody is waiting, or if the riddle has been asked or isn't fair in the
-// museum as it is now.
-pub fn State.ask(edit self, riddle: Riddle) -> Bool {
+// museum as it is now. A traveler who has had the day's riddles loses their place instead.
+pub fn State.ask(edit self, riddle: Riddle, now: Moment) -> Bool {
   spec first = old @line.first()
   claim result
-    == (first is not none
+    == (first is some(name)
+      and (old @tally).asked_today(name, now) < 100
       and riddles.meets_the_rules(old @museum, riddle)
       and not (old @archive).has(riddle))
   claim if result {
@@ -193,10 +210,10 @@ pub fn State.ask(edit self, riddle: Riddle) -> Bool {
   // Nobody earns or loses anything, or has their open riddle replaced.
   claim every other: PlayerName {
     if old @players.row(other) is some(was) {
-      @players.row(other) is some(now)
-        and now.passages == was.passages
-        and now.credit == was.credit
-        and (was.trial is none or now.trial == was.trial)
+      @players.row(other) is some(after)
+        and after.passages == was.passages
+        and after.credit == was.credit
+        and (was.trial is none or after.trial == was.trial)
     } else {
       @players.row(other) is none
     }
@@ -212,7 +229,21 @@ pub fn State.ask(edit self, riddle: Riddle) -> Bool {
       }
   }
 
+  // It counts once, for its own traveler, on the day when it's asked.
+  claim every other: PlayerName, then: Moment {
+    spec is_counted = result and first == other and time.date(then) == time.date(now)
+    @tally.asked_today(other, then) == (old @tally).asked_today(other, then) + Int(is_counted)
+  }
+
   name = @line.first() else return false
+
+  // `wait` refuses such a traveler, but the clock may have been set back to a day that they used
+  // up.
+  if @tally.is_at_limit(name, now) {
+    @line.leave(name) catch _ { panic("the first traveler is in line") }
+    return false
+  }
+
   if not @archive.record(@museum, riddle) { return false }
 
   recital = clues.recite(riddle.clues.map(clue => @museum.word(riddle.answer, clue)))
@@ -227,6 +258,7 @@ pub fn State.ask(edit self, riddle: Riddle) -> Bool {
 
   @players.put(name, player)
   @credit_due.put(name, riddles.contributors(@museum, riddle))
+  @tally.count_riddle(name, now)
   @line.leave(name) catch _ { panic("the first traveler is in line") }
   true
 }

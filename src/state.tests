@@ -26,7 +26,7 @@ fn new_game(world: worlds.World, traveler: PlayerName) -> State {
 // Ann has solved one riddle, and is in line for another.
 fn game() -> State {
   var state = new_game(worlds.drawn(["yn", "yy", "nn"]), "ann")
-  expect state.ask(riddle(0, [(0, :yes), (1, :no)]))
+  expect state.ask(riddle(0, [(0, :yes), (1, :no)]), now)
   expect state.guess("ann", worlds.name_of(0), now) is :passed
   state.line.join("ann", line.SessionId(0))
   state
@@ -35,7 +35,7 @@ fn game() -> State {
 // Ann has been asked her second riddle, whose answer is object 1.
 fn game_with_open_riddle() -> State {
   var state = game()
-  expect state.ask(riddle(1, [(1, :yes)]))
+  expect state.ask(riddle(1, [(1, :yes)]), now)
   state
 }
 
@@ -58,11 +58,11 @@ fn State.force(edit self, forced: Riddle) {
 test "a traveler can't be given a riddle that's unrecorded, used or unfair" {
   fresh = riddle(1, [(1, :yes)])
   rule = "a traveler's riddle is fair, new and recorded"
-  expect broken_by(state => { expect state.ask(fresh) }) is none
+  expect broken_by(state => { expect state.ask(fresh, now) }) is none
   expect broken_by(state => state.force(fresh)) == rule
   expect broken_by(state => state.force(riddle(0, [(1, :no), (0, :yes)]))) == rule
   expect rule == broken_by(state => {
-    expect state.ask(fresh)
+    expect state.ask(fresh, now)
     _ = state.museum.retract(worlds.name_of(0), worlds.clue(1, false), "witness-1-0")
   })
 }
@@ -77,7 +77,7 @@ fn State.alter_trial(edit self, name: PlayerName, alter: fn(edit Trial)) {
 
 test "one riddle can't go to two travelers, or start with the wrong guesses, number or revision" {
   broken = broken_by(state => {
-    expect state.ask(riddle(1, [(1, :yes)]))
+    expect state.ask(riddle(1, [(1, :yes)]), now)
     match each(0..4) {
       0 => state.alter_trial("donor-2", _ => {})
       1 => state.alter_trial("ann", trial => { trial.is_last_guess = true })
@@ -98,7 +98,7 @@ test "a riddle's text can't drop, add, repeat or reverse a clue" {
     "I have part 1 and I have part 1. What am I?",
   )
   broken = broken_by(state => {
-    expect state.ask(riddle(1, [(1, :yes)]))
+    expect state.ask(riddle(1, [(1, :yes)]), now)
     state.alter_trial("ann", trial => { trial.recital = recital })
   })
 
@@ -108,7 +108,7 @@ test "a riddle's text can't drop, add, repeat or reverse a clue" {
 test "she won't ask a riddle that was composed before an object entered the museum" {
   var state = game()
   worlds.add_on_show(edit state.museum, "saw", "ann")
-  expect not state.ask(riddle(1, [(1, :yes)]))
+  expect not state.ask(riddle(1, [(1, :yes)]), now)
   expect state.line.first() == "ann" and state.archive.asked.size() == 1
 }
 
@@ -139,6 +139,22 @@ test "an open riddle can end, but it can't vanish" {
 test "the museum can't go back to an earlier revision" {
   expect broken_by(state => { state.museum = Museum() })
     == "the museum's revision rises with its material"
+}
+
+test "a riddle can't go uncounted or over the day's limit, and a count can't be forgotten" {
+  broken = broken_by(state => {
+    counted = copy state.tally
+    expect state.ask(riddle(1, [(1, :yes)]), now)
+    if each(true, false) {
+      state.tally = counted
+    } else {
+      for _ in 2..101 { state.tally.count_riddle("ann", now) }
+    }
+  })
+
+  rule = "nobody is asked more than 100 riddles in a day"
+  expect broken == rule
+  expect broken_by(state => { state.tally = Tally() }) == rule
 }
 
 test "there's room for 10,000 players" {
@@ -218,7 +234,7 @@ test "whichever riddle she asks, nothing that's said differs but its text" (seed
   var transcripts = Set<Text>()
   for (answer, hints) in worlds.good_riddles(world) {
     var state = new_game(world, "donor-0"), transcript = ""
-    expect state.ask(riddle(answer, hints))
+    expect state.ask(riddle(answer, hints), now)
     for player in ["donor-0", "donor-1", "witness-0-0"] {
       for typed in lines_to_try {
         may_learn =
