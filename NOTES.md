@@ -1,39 +1,5 @@
 # Notes
 
-## Open questions about the spec
-- **Should there be a limit on how fast one player uses riddles?** There's none for a solver, and
-  every riddle stays in memory for good. One script asked 10,000 long ones in 90 s, at 4 KB each.
-  That filled a server limited to 64 MB, which then refused `wait` and logins. A pause between
-  riddles would slow that. Keeping the archive on disk would move the limit there, but that's
-  experimental in Stet, can't simply be undone, and gives the proof of rule 4 less to go on.
-- **Should anyone be able to stop a prankster?** Nobody can. Three accounts can fill an object's
-  label with junk. Wrong passwords for a name delay its owner's login too. A moderator would help.
-- **May she give up a search?** Here she doesn't. Once the riddles of a contrived museum of 32
-  objects are all asked, making sure of that takes exponential time. Those in line hear nothing, and
-  a core is busy while they wait. With a time limit, she might ask for material with a riddle left.
-- **When is a fact confirmed?** Here, when two more players vouch for it than against it.
-- **Does an object with unknown facts "fit" a riddle?** Here it might, so it has to be ruled out by
-  a confirmed fact. A blank object in the museum therefore stops all riddles until it's described.
-  Likewise a clue is necessary if some other object might fit without it.
-- **Do travelers share a riddle?** Here each gets their own, in the order that they began to wait,
-  since a shared one would be asked more than once.
-- **How far should she prefer misleading clues?** Taken alone, that gives long lists of denials. So
-  riddles of at most five clues and two denials come first, and then those that exceed this least.
-  Among those, she wants the weakest clue to be confirmed of as many wrong answers as possible. She
-  compares the riddles of five random objects, or more if they have none, and in a large museum
-  takes the best that a bounded search finds.
-- **Can one person be two witnesses?** Yes, with two accounts, since anyone may join. They can
-  then confirm anything, or dispute an object's facts with one account and remove it with the other.
-  Invitations would prevent that.
-- **Can one fact sound like two, or like a denial?** Yes. She reads only a fact's opening words, so
-  "has fur and four legs" is one clue, though half of it may be unnecessary, and "is never wet" is
-  unrelated to "is wet". So "has fur and legs" and "has legs and fur" can both be asked, and "doesn't
-  have any wings" becomes "has no any wings". She could refuse words such as "and", "never" and
-  "any", at the cost of "is black and white". The rules below are about facts as they were worded.
-- **Should she ask what an unclear statement means?** Here she picks. If someone adds "dog can", then
-  "vouch dog can have puppies" is about that, and not the dog. And whoever affirms a fact first sets
-  its article, so a later "has little water" counts for their "has a little water".
-
 ## Rules that must always hold
 1. My riddle fits exactly one object in the museum as it stood when I was asked.
 2. Every clue in my riddle is needed.
@@ -55,13 +21,25 @@
 15. I'm asked at most 100 riddles in a calendar day, by UTC, across connections and restarts.
 
 ## Other rules
+- A fact is confirmed while two more players vouch for it than against it.
+- An object in the museum might fit a riddle unless a confirmed fact rules it out, so one that she
+  can tell from no other stops all riddles. A clue is necessary if another might fit without it.
+- Each traveler gets their own riddle, in the order that they began to wait.
+- Riddles of at most five clues and two denials come first, and then those that exceed this least.
+  Among those, she wants the weakest clue to be confirmed of as many wrong answers as possible. She
+  compares the riddles of five random objects, or more if they have none, and in a large museum
+  takes the best that a bounded search finds.
 - A museum of fewer than two objects has no riddles.
 - `museum`, even of an empty museum, and each page of `notebook` end with a line that lists the
   storeroom, unless that's empty. Riddles and the notebook's pairs take no account of the storeroom.
   `look`, `vouch`, `retract`, `remove`, taken names and the limits treat both places alike.
 - A player has one voice on each fact. Vouching for its opposite replaces that voice.
 - "has a tail" and "has tail" are one fact, but "is an orange" and "is orange" are two. She knows no
-  synonyms or plurals. A fact's article is set by whoever affirms it while nobody else does.
+  synonyms or plurals. A fact's article is set by whoever affirms it while nobody else does, so a
+  later "has little water" counts for their "has a little water".
+- She reads only a fact's opening words, and these rules are about facts as they were worded. So "has
+  fur and legs" is one clue, and a different one from "has legs and fur". "is never wet" is unrelated
+  to "is wet", and "doesn't have any wings" becomes "has no any wings".
 - Objects and facts are up to 40 ASCII letters, digits, spaces, hyphens and apostrophes. Case, and
   an article before an object's name, are ignored. If a statement could be about two objects, as in
   "tin can has a lid", it's about the one with the longer name. A retraction considers only what
@@ -86,7 +64,7 @@
 - Credit and its news come when the riddle is solved, failed or given up. One that's never finished
   gives none, and nor does one that an earlier build asked, and so has already credited.
 - Before sign-in, a failed login, a line that isn't a command or five minutes of silence closes the
-  connection.
+  connection. Wrong passwords for a name delay its owner's login too.
 - The limits are 256 bytes a line (257 before sign-in), 250 bytes for a name and password together,
   10,000 players, 200 attempts to join an hour from one address, 1,000 objects, of which 100 from
   one donor, and 300 facts an object, of which 100 for one witness.

@@ -27,19 +27,19 @@ Bo types `join bo wind and water` and the same six `vouch` lines, and then goes 
 
     wait
     You are number 1 in line.
-    * She has put your material in a riddle. Your credit is 1.
     * Riddle 1: I have teeth, but I cannot eat. What am I?
     answer dog
     No: dog can eat. You have one more guess.
     answer comb
     Yes, comb. The gate swings open, and you enter the city. You have earned 1 passage.
+    * She has put your material in a riddle. Your credit is 1.
 
 | Type | To |
 |-|-|
 | `join NAME PASSWORD`, `login NAME PASSWORD` | sign up, or come back |
 | `wait`, `leave` | get in line for a riddle, or step out. You can work on the museum while you wait |
 | `riddle`, `answer OBJECT`, `give up` | hear your riddle again, use one of two guesses, or hear the answer |
-| `museum`, `look OBJECT` | list the objects, or the facts about one |
+| `museum`, `look OBJECT` | list the museum and the storeroom, or the facts about one object |
 | `add OBJECT`, `remove OBJECT` | give an object, or clear out one that has no confirmed facts |
 | `vouch OBJECT FACT`, `retract OBJECT FACT` | stand behind a fact, or stop. It begins with has, has no, can, cannot, is or is not |
 | `notebook [PAGE]` | see which objects she can't tell apart, and what she'd like to know |
@@ -52,6 +52,16 @@ their credit when a riddle ends. A player is asked at most 100 riddles in a cale
 A line that begins with `*` is news, and can come at any time. One that begins with `!` is a refusal.
 Everything but the line at the gate is saved in the data folder. The connection isn't encrypted, so
 don't use a password that matters. NOTES.md has the finer rules.
+
+## Limits
+- There's no moderator, and one person with two accounts is two witnesses. They can confirm anything,
+  or dispute an object's facts and remove it. Each account also has its own 100 riddles a day.
+- The archive stays in memory, and grows with each riddle. A count for each player and day on which
+  they were asked one stays there too.
+- She never gives up a search, which in a contrived museum can take very long. Those in line hear
+  nothing meanwhile.
+- She doesn't understand English. She takes a fact as it's worded, and picks a reading of an unclear
+  statement.
 
 ## What's proved
 The proofs take the store's word that it keeps rows as it's told, and say nothing of a call that
