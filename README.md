@@ -129,6 +129,7 @@ panics. They begin once a line has been read as a command from a signed-in playe
 test/play.py plays the built server with a crowd. slow/largest.sh does that in the largest museum,
 of 300,000 facts, where a riddle or the notebook takes about 0.1 s and the server about 120 MB. If no
 two objects share a trait, it's about 0.3 s and 250 MB, or 750 MB when a crowd opens the notebook.
+A riddle with 10,000 contributors takes about 0.06 s to end, and holds about 0.9 MB until it does.
 test/old_data.py opens a game that was saved before there was a storeroom.
 
 ## The code
