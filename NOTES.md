@@ -1,5 +1,9 @@
 # Notes
 
+## Open questions
+- Should a skip be forgotten when its object is removed and the name is added again? The question is
+  withdrawn then, but skips are only said to end with the connection. For now the skip stays.
+
 ## Rules that must always hold
 1. My riddle fits exactly one object in the museum as it stood when I was asked.
 2. Every clue in my riddle is needed.
@@ -19,6 +23,11 @@
     fact is in the museum.
 14. I get exactly one credit for each finished riddle that used my material, even across a crash.
 15. I'm asked at most 100 riddles in a calendar day, by UTC, across connections and restarts.
+16. My yes or no changes only my own voice, on just the fact and object that I was shown. Being
+    asked, or skipping, changes nothing in the museum.
+17. She never asks me what's confirmed or what I have a voice on, and says that she has no more
+    questions only when that's so.
+18. Her questions give away nothing about an open riddle.
 
 ## Other rules
 - A fact is confirmed while two more players vouch for it than against it.
@@ -63,6 +72,25 @@
   those on the winning side of a confirmed fact about one of its clues, for any object.
 - Credit and its news come when the riddle is solved, failed or given up. One that's never finished
   gives none, and nor does one that an earlier build asked, and so has already credited.
+- For choosing questions, a player *knows* what's confirmed, and also their own voice on a fact that
+  isn't. An object's *lookalikes* are the others, in the museum or the storeroom, that nothing the
+  player knows tells from it.
+- She may ask about an object and a fact if the player knows it neither way, hasn't skipped it on
+  this connection, and could vouch for it within the limits. Someone must also have a voice on it for
+  this object, or the player must know it, either way, of another. For an object in the storeroom
+  only a voice counts, unless `question OBJECT` named it.
+- First comes a fact that one more voice could confirm or deny. Ties go to the most lookalikes known
+  to have it, then the most known not to, and then the object with the most lookalikes. Last is the
+  alphabetical order of the object, and then of the fact as it's asked, without the article of "has".
+- A question is in the affirmative. It takes its article from those who affirm the fact of this
+  object, or else of the alphabetically first object where anyone does. Otherwise it has none.
+- A question is chosen from the museum as it stood when she began to choose. `yes` and `no` have all
+  the effects, replies and refusals of `vouch`, even if the fact has been confirmed since.
+- The next question, or the line that there are no more, follows a `yes`, `no` or `skip` that isn't
+  refused. It keeps to the object if `question` named one, and there are no more if that has gone.
+- A connection has at most one open question, which `question` replaces, even with none. Other
+  commands, news and refusals leave it open. It ends with the connection, as skips do, and is
+  withdrawn if its object is removed, even if that name is added again.
 - Before sign-in, a failed login, a line that isn't a command or five minutes of silence closes the
   connection. Wrong passwords for a name delay its owner's login too.
 - The limits are 256 bytes a line (257 before sign-in), 250 bytes for a name and password together,
