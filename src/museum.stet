@@ -275,6 +275,17 @@ pub fn Museum.word(self, object: ObjectName, clue: Clue) -> WordedClue {
   WordedClue { clue, article: @facts.get((object, clue.about))?.article }
 }
 
+// Whether the object's label has no room for a fact that nobody has spoken of.
+pub fn Museum.is_at_fact_limit(self, object: ObjectName) -> Bool {
+  @facts.count_under(object) >= max_facts_per_object
+}
+
+// Whether the witness has a voice on as many of the object's facts as one player may.
+pub fn Museum.is_at_witness_limit(self, object: ObjectName, witness: PlayerName) -> Bool {
+  vouched = @facts_about(object).count(((_, fact)) => fact.voices.has(witness))
+  vouched >= max_facts_per_object_and_witness
+}
+
 // Replaces whatever the witness said before about this trait of the object. Returns the fact.
 pub fn Museum.vouch(edit self, object: ObjectName, said: WordedClue, witness: PlayerName) -> Fact {
   claim @is_revised_from(old self)
@@ -302,13 +313,9 @@ pub fn Museum.vouch(edit self, object: ObjectName, said: WordedClue, witness: Pl
 
   if not @objects.has(object) { fail Refusal.no_such_object }
   var fact = @facts.get((object, said.clue.about)) else Fact()
-  if fact.voices.is_empty() and @facts.count_under(object) >= max_facts_per_object {
-    fail Refusal.too_many_facts
-  }
-
-  if not fact.voices.has(witness) {
-    vouched = @facts_about(object).count(((_, other)) => other.voices.has(witness))
-    if vouched >= max_facts_per_object_and_witness { fail Refusal.too_many_vouches }
+  if fact.voices.is_empty() and @is_at_fact_limit(object) { fail Refusal.too_many_facts }
+  if not fact.voices.has(witness) and @is_at_witness_limit(object, witness) {
+    fail Refusal.too_many_vouches
   }
 
   fact.vouch(witness, said.clue.holds, said.article)
