@@ -43,6 +43,11 @@ pub fn Fact.verdict(self) -> Bool? {
   if lead.abs() >= lead_to_confirm { lead > 0 } else { none }
 }
 
+// Whether one more voice could confirm the trait or its denial.
+pub fn Fact.is_one_voice_short(self) -> Bool {
+  (@count(true) - @count(false)).abs() == lead_to_confirm - 1
+}
+
 // What the verdict would be if this player retracted.
 pub fn Fact.verdict_without(self, player: PlayerName) -> Bool? {
   claim (result is not none) == @stands_without(player)

@@ -1,8 +1,10 @@
 // Chooses the question that the sphinx asks a player. It sees only the museum, so it can't give
 // away a riddle.
+import bitset { BitSet }
 import ./clues { Clue, Trait, WordedClue }
+import ./counts { Counts }
 import ./museum { Museum }
-import ./survey { Survey }
+import ./survey { Survey, Topic }
 import ./words { ObjectName, PlayerName }
 
 pub data Question { object: ObjectName, about: Trait, article: Text? }
@@ -20,8 +22,12 @@ pub fn text(chosen: Question?) -> Text {
   "Is it true that {question.object} {question.said(true).in_third_person()}? Type: yes, no or skip"
 }
 
-// The least is asked first.
+// The least is asked first, so the counts are negated.
 data Rank {
+  needs_several_voices: Bool,
+  lookalikes_having: Int,
+  lookalikes_lacking: Int,
+  lookalikes: Int,
   object: Size,
   fact: Text,  // as it's asked, without the article of "has"
 }
@@ -31,10 +37,12 @@ Rank is Ordered
 // If an object is `named`, she keeps to it.
 pub fn choose(museum: Museum, player: PlayerName, named: ObjectName?) -> Question? {
   survey = Survey(museum, player, named)
+  lookalikes = survey.lookalikes()
+  all_lookalikes = count_lookalikes(lookalikes, BitSet().complement(survey.names.size))
   var best: (Rank, Trait)? = none
   for about, topic in survey.topics {
-    object = survey.askable(topic).first_from(0) else continue
-    rank = Rank { object, fact: WordedClue { clue: Clue { about, holds: true } }.in_third_person() }
+    object = best_object(survey.askable(topic), topic, lookalikes, all_lookalikes) else continue
+    rank = rank_of(object, about, topic, lookalikes[object])
     if best is some((best_rank, _)) and best_rank < rank { continue }
     best = (rank, about)
   }
@@ -42,6 +50,41 @@ pub fn choose(museum: Museum, player: PlayerName, named: ObjectName?) -> Questio
   (rank, about) = try best
   object = survey.names[rank.object]
   Question { object, about, article: article_for(museum, object, about) }
+}
+
+fn rank_of(object: Size, about: Trait, topic: Topic, lookalikes: BitSet) -> Rank {
+  Rank {
+    needs_several_voices: not topic.one_short.has(object),
+    lookalikes_having: -lookalikes.count_shared(topic.having),
+    lookalikes_lacking: -lookalikes.count_shared(topic.lacking),
+    lookalikes: -lookalikes.count(),
+    object,
+    fact: WordedClue { clue: Clue { about, holds: true } }.in_third_person(),
+  }
+}
+
+// The object with the least Rank for this topic. There can be 300,000 topics for each of 1,000
+// objects, which is too many to rank one by one, so this narrows down the whole set at once.
+fn best_object(
+  take askable: BitSet,
+  topic: Topic,
+  lookalikes: [BitSet],
+  all_lookalikes: Counts,
+) -> Size? {
+  if askable.is_empty() { return none }
+  var objects = askable
+  if objects.has_any(topic.one_short) { objects.retain_all(topic.one_short) }
+  count_lookalikes(lookalikes, topic.having).keep_highest(edit objects)
+  count_lookalikes(lookalikes, topic.lacking).keep_highest(edit objects)
+  all_lookalikes.keep_highest(edit objects)
+  objects.first_from(0)
+}
+
+// How many lookalikes each object has among these. It's a lookalike of each of its own lookalikes.
+fn count_lookalikes(lookalikes: [BitSet], among: BitSet) -> Counts {
+  var counts = Counts()
+  for other in among.iter() { counts.add(lookalikes[other]) }
+  counts
 }
 
 // A fact keeps its article after its last affirmer has gone, and that one doesn't count.

@@ -66,14 +66,9 @@ test "an article comes only from those who affirm the fact, and of this object f
 
 // ## A plain model, from the ticket's words, which calls nothing of the game's
 
-// Each as it's asked, and its denial. Their order differs from that of their Traits.
-const model_facts: List<(Text, Text)> = [
-  ("is an orange", "is not an orange"),
-  ("has tail", "has no tail"),
-  ("can fly", "cannot fly"),
-  ("is big", "is not big"),
-  ("has beak", "has no beak"),
-  ("can eat", "cannot eat"),
+// Their alphabetical order differs from that of their Traits.
+const model_facts: List<Text> = [
+  "is an orange", "has tail", "can fly", "is big", "has beak", "can eat",
 ]
 
 const model_witnesses: List<PlayerName> = ["ann", "bo", "cy", "di"]
@@ -108,16 +103,33 @@ fn Model.may_ask(self, object: Text, fact: Text, named: Text?) -> Bool {
       or (is_known_elsewhere and (@on_show.has(object) or named == object)))
 }
 
+fn Model.lookalikes(self, object: Text) -> List<Text> {
+  @objects.filter(
+    other => other != object and model_facts.all(fact => {
+      (@known((object, fact)), @known((other, fact))) is (none, _) | (_, none)
+        or @known((object, fact)) == @known((other, fact))
+    })
+  )
+}
+
 // Everything that she may ask Ann, in order.
 fn Model.questions(self, named: Text?) -> List<Pair> {
-  var ranked = List<Pair>()
+  var ranked = List<(List<Int>, Pair)>()
   for object in @objects {
-    for (fact, _) in model_facts {
-      if @may_ask(object, fact, named) { ranked.push((object, fact)) }
+    lookalikes = @lookalikes(object)
+    for fact in model_facts {
+      if not @may_ask(object, fact, named) { continue }
+      merits: List<Int> = [
+        Int(@lead((object, fact)).abs() == 1),
+        lookalikes.count(other => @known((other, fact)) == true),
+        lookalikes.count(other => @known((other, fact)) == false),
+        lookalikes.size,
+      ]
+      ranked.push((merits.map(merit => -merit), (object, fact)))
     }
   }
 
-  ranked.sorted()
+  ranked.sorted().map(((_, pair)) => pair)
 }
 
 fn Model.worded(self, pair: Pair) -> Text {
@@ -125,6 +137,30 @@ fn Model.worded(self, pair: Pair) -> Text {
   source = ([object] + @objects).first_where(it => @sides((it, fact)).has(true))
     else return "{object} {fact}"
   "{object} {@wordings.get((source, fact)) else panic("it was affirmed")}"
+}
+
+// Gives the museum and its model the same voice.
+fn speak(
+  edit museum: Museum,
+  edit model: Model,
+  witness: Text,
+  pair: Pair,
+  holds: Bool,
+  article: Str,
+) {
+  (object, fact) = pair
+  (verb, rest) = fact.cut(' ')
+  wording = fact.replace("has ", "has {article}")
+  denial = "{verb} {if verb == "has" { "no" } else { "not" }} {rest else ""}"
+  museum.hear([witness], object, if holds { wording } else { denial })
+
+  edit said = model.voices.get_or_insert(pair, Map())
+  if holds and not said.any((other, side) => side and other != witness) {
+    model.wordings[pair] = wording
+  }
+
+  said[witness] = holds
+  if model.lead(pair).abs() >= 2 { model.on_show.add(object) }
 }
 
 // The same museum twice, from a random history of voices.
@@ -139,31 +175,40 @@ fn random_museum(edit rng: random.Rng, objects: Int, voices: Int) -> (Museum, Mo
   facts = rng.between(1, model_facts.size)
   for _ in 0..voices {
     object = rng.choice(model.objects) else break
-    (fact, denial) = model_facts[rng.below(facts)]
+    fact = model_facts[rng.below(facts)]
     holds = rng.chance(0.5)
     for witness in model_witnesses {
       if rng.chance(0.6) { continue }
-      wording = fact.replace("has ", ["has ", "has a ", "has the "][rng.below(3)])
-      museum.hear([witness], object, if holds { wording } else { denial })
-      edit said = model.voices.get_or_insert((object, fact), Map())
-      if holds and not said.any((other, side) => side and other != witness) {
-        model.wordings[(object, fact)] = wording
-      }
-
-      said[witness] = holds
-      if model.lead((object, fact)).abs() >= 2 { model.on_show.add(object) }
+      article = ["", "a ", "the "][rng.below(3)]
+      speak(edit museum, edit model, witness, (object, fact), holds, article)
     }
   }
 
   (museum, model)
 }
 
+// Ann answers each question at random, until there are none or she's had enough.
+fn expect_model_questions(edit rng: random.Rng, objects: Int) {
+  voices = rng.between(0, 4 * objects)
+  var (museum, model) = random_museum(edit rng, objects, voices)
+  named: Text? = if rng.chance(0.3) { rng.choice(model.objects) } else { none }
+  for _ in 0..40 {
+    pair = model.questions(named).first() else break
+    expect asked(museum, named) == model.worded(pair)
+    speak(edit museum, edit model, "ann", pair, rng.chance(0.5), "")
+  }
+
+  expect (asked(museum, named) == "") == model.questions(named).is_empty()
+}
+
 test "she asks the model's first question, and has none only when the model hasn't" (seed: u64) {
   var rng = random.new(seed)
   objects = rng.between(0, 12)
-  voices = rng.between(0, 4 * objects)
-  (museum, model) = random_museum(edit rng, objects, voices)
-  named: Text? = if rng.chance(0.3) { rng.choice(model.objects) } else { none }
-  expect asked(museum, named)
-    == (model.questions(named).first().map(it => model.worded(it)) else "")
+  expect_model_questions(edit rng, objects)
+}
+
+// A BitSet has 64 objects to a word.
+test "so she does among more than 64 objects" {
+  var rng = random.new(each(1, 2))
+  expect_model_questions(edit rng, each(64, 65, 130))
 }

@@ -11,6 +11,7 @@ pub data Topic {
   having: BitSet = BitSet(),     // known to have it
   lacking: BitSet = BitSet(),    // known not to
   unsettled: BitSet = BitSet(),  // known neither way
+  one_short: BitSet = BitSet(),  // the unsettled ones that one more voice could settle
 }
 
 pub type Survey {
@@ -45,7 +46,10 @@ fn Survey.add_fact(edit self, object: Size, about: Trait, fact: Fact, player: Pl
   match fact.verdict() else fact.voices.get(player) {
     some(true) => topic.having.add(object)
     some(false) => topic.lacking.add(object)
-    none => topic.unsettled.add(object)
+    none => {
+      topic.unsettled.add(object)
+      if fact.is_one_voice_short() { topic.one_short.add(object) }
+    }
   }
 }
 
@@ -60,4 +64,16 @@ pub fn Survey.askable(self, topic: Topic) -> BitSet {
   }
 
   objects
+}
+
+// For each object, the others that nothing the player knows tells from it.
+pub fn Survey.lookalikes(self) -> List<BitSet> {
+  var lookalikes =
+    List.filled_by(@names.size, object => BitSet.of([object]).complement(@names.size))
+  for _, topic in @topics {
+    for object in topic.having.iter() { lookalikes[object].remove_all(topic.lacking) }
+    for object in topic.lacking.iter() { lookalikes[object].remove_all(topic.having) }
+  }
+
+  lookalikes
 }
