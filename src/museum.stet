@@ -15,12 +15,14 @@ pub data Exhibit {
   donor: PlayerName,
   added_at: Moment,
   first_revision: Int?,  // at which it entered the museum, or none while it's in the storeroom
+  number: Int = 0,       // tells it from an earlier object of the same name
 }
 
 pub type Museum {
   pub readonly objects: store.Table<ObjectName, Exhibit> = store.Table(max_rows: max_objects),
   pub readonly facts: store.Table<(ObjectName, Trait), Fact> = store.Table(),
-  pub readonly revision: Int = 0,  // goes up when the material for riddles changes
+  pub readonly revision: Int = 0,     // goes up when the material for riddles changes
+  pub readonly last_number: Int = 0,  // of the last object that was added
 }
 
 pub Museum is store.Tables
@@ -118,7 +120,18 @@ pub fn Museum.add(edit self, name: ObjectName, donor: PlayerName, now: Moment) {
   if @objects.size() >= max_objects { fail Refusal.museum_full }
   donated = @objects.all().values().count(exhibit => exhibit.donor == donor)
   if donated >= max_objects_per_donor { fail Refusal.too_many_donations }
-  @objects.insert(name, Exhibit { donor, added_at: now, first_revision: none })
+  @last_number += 1
+  @objects.insert(name, Exhibit {
+    donor,
+    added_at: now,
+    first_revision: none,
+    number: @last_number,
+  })
+}
+
+// Whether an object of this name has been here, in either place, ever since `last_number` was that.
+pub fn Museum.has_held(self, name: ObjectName, last_number: Int) -> Bool {
+  @objects.get(name)?.number is some(number) and number <= last_number
 }
 
 // Whether the object has been on show ever since that revision.

@@ -45,6 +45,18 @@ fn small_museum() -> Museum {
   museum
 }
 
+test "an object isn't taken for an earlier one with the same name, donor and time" {
+  var museum = small_museum()
+  since = museum.last_number
+  for witness in ["ann", "bo"] { _ = museum.vouch("dog", has("teeth"), witness) }
+  museum.remove("saw", "ann", now)
+  expect not museum.has_held("saw", since)
+
+  museum.add("saw", "ann", now)
+  expect museum.has_held("comb", since) and museum.has_held("dog", since)
+  expect not museum.has_held("saw", since) and museum.has_held("saw", museum.last_number)
+}
+
 test "material can't come or go without a new revision" {
   before = small_museum()
   var after = copy before
