@@ -3,6 +3,7 @@ import ./clues { Clue, Trait }
 import ./line { SessionId }
 import ./museum { Museum }
 import ./protocol { Readings, Statement }
+import ./questions { Question }
 import ./refusal { Refusal }
 import ./riddles { Riddle }
 import ./state { State }
@@ -196,6 +197,20 @@ pub fn run(
       dismissal(riddle)
     }
   }
+}
+
+// A yes or a no is a `vouch` that has just one reading. Returns the reply.
+pub fn answer_question(
+  edit state: State,
+  player: PlayerName,
+  session: SessionId,
+  question: Question,
+  holds: Bool,
+  now: Moment,
+) -> Text {
+  if question.is_withdrawn(state.museum) { fail Refusal.no_question }
+  statement = Statement { object: question.object, said: question.said(holds) }
+  run(edit state, player, session, :vouch([statement]), now)
 }
 
 fn answer(edit state: State, player: PlayerName, object: ObjectName, now: Moment) -> Text {

@@ -641,6 +641,155 @@ test "a retraction that confirms a fact brings its object into the museum" {
   })
 }
 
+// ## Her questions
+
+const no_more =
+  "She has no more questions for you. To give her something new, type: vouch OBJECT FACT"
+
+const no_question = "! She has no question open with you. Type: question"
+
+fn asks(statement: Str) -> Text { "Is it true that {statement}? Type: yes, no or skip" }
+
+// The reply to the first voice on a fact.
+fn noted_once(statement: Str) -> Text {
+  "Noted. Unconfirmed: {statement} (1 for, 0 against, needs 1 more)."
+}
+
+// The sample museum, with a kite in its storeroom. Cy has joined.
+fn stock_with_kite() {
+  stock_museum()
+  join("cy")
+  expect act("ann", "add kite")
+}
+
+test "two players describe a new object by answering her questions" {
+  with_server(() => {
+    stock_museum()
+    join("cy")
+    expect say("cy", "question") == no_more and say("cy", "yes") == no_question
+    expect say("cy", "question unicorn") == say("cy", "look unicorn")
+    expect not act("cy", "question unicorn")
+    expect act("ann", "add kite") and say("ann", "question") == no_more
+    expect say("ann", "question kite") == asks("kite has teeth")
+    expect say("ann", "no") == "{noted_once("kite has no teeth")}\n{asks("kite can eat")}"
+    expect say("ann", "no") == "{noted_once("kite cannot eat")}\n{no_more}"
+    expect say("ann", "no") == no_question
+    expect say("ann", "museum").ends_with(storeroom("kite"))
+
+    expect say("bo", "question") == asks("kite has teeth")
+    expect say("bo", "no")
+      == "Noted. Confirmed: kite has no teeth (2 for, 0 against).\n{asks("kite can eat")}"
+    expect say("bo", "museum") == "The museum holds 4 objects: comb, dog, kite, spoon."
+    expect say("bo", "no") == "Noted. Confirmed: kite cannot eat (2 for, 0 against).\n{no_more}"
+    expect say("bo", "notebook").lines()[1..].map(line => line.cut('.').0.trim())
+      == ["kite and spoon"]
+  })
+}
+
+test "a question is withdrawn when its object is removed, even if the name is added again" {
+  with_server(() => {
+    stock_with_kite()
+    expect say("cy", "question kite") == asks("kite has teeth")
+    expect act("ann", "remove kite")
+    reply = each("yes", "no")
+    if each(true, false) { expect say("cy", reply) == no_question }
+    expect act("ann", "add kite")
+    expect say("cy", reply) == no_question
+    expect say("cy", "look kite").contains("Nothing is known.")
+  })
+}
+
+test "an answer counts though the fact was confirmed meanwhile, and outlasts its question" {
+  with_server(() => {
+    stock_with_kite()
+    expect say("cy", "question kite") == asks("kite has teeth")
+    confirm(["kite has no teeth"])
+    expect say("cy", "no")
+      == "Noted. Confirmed: kite has no teeth (3 for, 0 against).\n{asks("kite can eat")}"
+
+    restart(["cy"])
+    expect say("cy", "no") == no_question
+    expect say("cy", "look kite")
+      == "kite, given by ann\n  Confirmed: kite has no teeth (3 for, 0 against)."
+  })
+}
+
+test "she doesn't ask what a player has no room to vouch for, and a refused answer can be repeated" {
+  with_server(() => {
+    stock_museum()
+    for part in 1..=98 { expect act("ann", "vouch dog has part{part}") }
+    expect act("bo", "vouch dog can swim")
+    expect say("ann", "question dog") == no_more
+    expect act("ann", "retract dog has part98")
+    expect say("ann", "question dog") == asks("dog can swim")
+
+    expect act("ann", "vouch dog has part98")
+    expect say("ann", "yes")
+      == "! You've vouched for as many facts about that object as one player may."
+    expect act("ann", "retract dog has part98")
+    expect say("ann", "yes") == "Noted. Confirmed: dog can swim (2 for, 0 against).\n{no_more}"
+  })
+}
+
+test "only another question replaces the open one, and only on its own connection" {
+  with_server(() => {
+    stock_with_kite()
+    expect act("ann", "add rope")
+    expect say("cy", "question rope") == asks("rope has teeth")
+    expect say("cy", "question the Kite?") == asks("kite has teeth")
+    for line in ["question unicorn", "question the", "yes please", "x".repeat(300)] {
+      expect not act("cy", line)
+    }
+
+    expect act("cy", "look dog") and act("cy", "add saw") and approach("cy").starts_with("* Riddle")
+    _ = log_in("cy again", "cy")
+    expect say("cy again", "yes") == no_question and say("cy again", "question") == no_more
+    expect say("cy", "Yes.") == "{noted_once("kite has teeth")}\n{asks("kite can eat")}"
+    expect say("cy", "question") == no_more and say("cy", "yes") == no_question
+  })
+}
+
+test "a yes is for the object and the article that were shown, however the words could be read" {
+  with_server(() => {
+    for name in ["ann", "bo"] { join(name) }
+    expect act("ann", "add tin") and act("ann", "vouch tin can has a lid")
+    expect act("ann", "add tin can")
+    expect say("bo", "question") == asks("tin can has a lid") and act("bo", "yes")
+    expect say("bo", "look tin").ends_with("(2 for, 0 against).")
+    expect say("bo", "look tin can").contains("Nothing is known.")
+
+    expect act("ann", "vouch tin has a rim")
+    expect say("bo", "question") == asks("tin has a rim")
+    expect act("ann", "retract tin has a rim")
+    expect say("bo", "yes").starts_with(noted_once("tin has a rim"))
+  })
+}
+
+test "players who answer one question at once each add their own voice" {
+  with_server(() => {
+    stock_with_kite()
+    lines = [("ann", "no"), ("bo", "no"), ("cy", "yes"), ("tia", "no")]
+    for (name, _) in lines { expect say(name, "question kite") == asks("kite has teeth") }
+    replies = simulate(only: [], () => tasks.map(lines, ((name, line)) => say(name, line)))
+    expect replies.all(
+      reply => reply.starts_with("Noted.") and reply.ends_with(asks("kite can eat"))
+    )
+    expect say("cy", "look kite").ends_with("\n  Confirmed: kite has no teeth (3 for, 1 against).")
+  })
+}
+
+test "an answer that races with its object's removal never lands on the next of that name" {
+  with_server(() => {
+    stock_with_kite()
+    expect say("cy", "question kite") == asks("kite has teeth")
+    lines = [("ann", "remove kite\nadd kite"), ("cy", "yes")]
+    replies = simulate(only: [], () => tasks.map(lines, ((name, line)) => say(name, line)))
+    expect replies[1] == no_question or replies[1].starts_with(noted_once("kite has teeth"))
+    wait(1s)
+    expect say("bo", "look kite").contains("Nothing is known.")
+  })
+}
+
 // ## Scores
 
 test "a riddle earns one credit for each player that it relied on" {
@@ -895,6 +1044,20 @@ test "whatever fails, a guess that she called wrong isn't given back" {
     expect log_in("tia again", "tia").contains(comb_riddle)
     is_last_guess = say("tia again", "answer spoon").ends_with("She turns you away.")
     expect is_last_guess or not reply.contains("No:")
+  })
+}
+
+test "whatever fails, a yes that she noted is kept" {
+  with_server(() => {
+    stock_with_kite()
+    _ = say("cy", "question kite")
+    reply = simulate(() => say("cy", "yes"))
+
+    restart(["cy"])
+    is_kept = say("cy", "look kite").contains("kite has teeth (1 for, 0 against")
+    expect is_kept or not reply.contains("Noted.")
+    expect say("cy", "question kite")
+      == asks(if is_kept { "kite can eat" } else { "kite has teeth" })
   })
 }
 

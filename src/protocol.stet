@@ -3,7 +3,13 @@ import ./clues { WordedClue }
 import ./refusal { Refusal }
 import ./words { ObjectName }
 
-pub type Request = query(Query) | command(Command) | nothing | quit
+pub type Request =
+  | query(Query)
+  | command(Command)
+  | question(ObjectName?)
+  | yes_or_no(Bool)
+  | nothing
+  | quit
 
 // A query only reads.
 pub type Query = help | riddle | museum | look(ObjectName) | notebook(page: Int) | scores
@@ -37,6 +43,8 @@ pub const help = """
   vouch OBJECT FACT       stand behind a fact, as in: vouch comb has teeth
                           a FACT begins: has, has no, can, cannot, is, is not
   retract OBJECT FACT     take back what you vouched for
+  question [OBJECT]       have her ask you what she needs to know
+  yes, no                 answer her question, which vouches for the fact or its denial
   notebook [PAGE]         see which objects she cannot tell apart
   scores                  see who has the most passages and credit
   quit                    disconnect
@@ -54,6 +62,10 @@ pub fn parse(line: [u8]) -> Request {
     "look" => :query(:look(parse_object(rest)))
     "vouch" => :command(:vouch(parse_statement(rest)))
     "retract" => :command(:retract(parse_statement(rest)))
+    "question" if rest.is_empty() => :question(none)
+    "question" => :question(parse_object(rest))
+    "yes" if rest.is_empty() => :yes_or_no(true)
+    "no" if rest.is_empty() => :yes_or_no(false)
     "notebook" if rest.is_empty() => :query(:notebook(1))
     "notebook" => :query(:notebook(rest.join(" ").to_int() else fail Refusal.no_such_page))
     "wait" if rest.is_empty() => :command(:wait)

@@ -7,7 +7,17 @@ import ./museum { Museum }
 import ./survey { Survey, Topic }
 import ./words { ObjectName, PlayerName }
 
-pub data Question { object: ObjectName, about: Trait, article: Text? }
+pub data Question {
+  object: ObjectName,
+  about: Trait,
+  article: Text?,
+  last_number: Int,  // the museum's, when this was asked
+}
+
+// It's withdrawn once its object is removed, even if that name is added again.
+pub fn Question.is_withdrawn(self, museum: Museum) -> Bool {
+  not museum.has_held(@object, @last_number)
+}
 
 // What a yes or a no says of the object.
 pub fn Question.said(self, holds: Bool) -> WordedClue {
@@ -49,7 +59,8 @@ pub fn choose(museum: Museum, player: PlayerName, named: ObjectName?) -> Questio
 
   (rank, about) = try best
   object = survey.names[rank.object]
-  Question { object, about, article: article_for(museum, object, about) }
+  article = article_for(museum, object, about)
+  Question { object, about, article, last_number: museum.last_number }
 }
 
 fn rank_of(object: Size, about: Trait, topic: Topic, lookalikes: BitSet) -> Rank {

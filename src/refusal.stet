@@ -27,5 +27,6 @@ pub table Refusal    | message: Str {
   no_riddle          | "You have no riddle. To get one, type: wait"
   turned_away        | "She turned you away. You may get in line again 30 seconds after that."
   too_many_riddles   | "She has asked you 100 riddles today. Come back after midnight UTC."
+  no_question        | "She has no question open with you. Type: question"
   not_a_choice       | "That wasn't in the museum when she asked, so it doesn't count. Type: museum"
 }

@@ -3,6 +3,7 @@
 import cores
 import server/listener
 import ./commands
+import ./interview { Interview }
 import ./line { SessionId }
 import ./news { News }
 import ./protocol
@@ -27,6 +28,7 @@ pub fn run(edit connection: listener.Connection, player: PlayerName) {
   connection.send("Welcome, {player}. To see what you can do, type: help\n")
   connection.idle_timeout = forever  // A player may only listen. TCP keepalive drops a dead one.
   var seen = news.at_sign_in(database.state(), player)
+  var interview = Interview(player)
   loop {
     typed = next_line(edit connection, player, edit seen) catch listener.EndReason(:too_long) {
       connection.skip_line()
@@ -38,6 +40,8 @@ pub fn run(edit connection: listener.Connection, player: PlayerName) {
       :query(query) => run_query(player, query)
       :command(command) =>
         change((state, now) => commands.run(edit state, player, session.id, command, now))
+      :question(named) => interview.begin(named)
+      :yes_or_no(holds) => interview.answer(session.id, holds)
       :nothing => continue
       :quit => return connection.send("Farewell.\n")
     } catch Refusal(refusal) {

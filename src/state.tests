@@ -4,6 +4,7 @@ import ./commands
 import ./news
 import ./protocol
 import ./queries
+import ./questions
 import ./worlds
 
 const now = Moment.epoch()
@@ -180,6 +181,12 @@ fn told(state: State, player: PlayerName, typed: Str) -> Text {
   reply = match protocol.parse(typed) {
     :query(query) => queries.run(draft, player, query)
     :command(command) => commands.run(edit draft, player, line.SessionId(1), command, now)
+    :question(named) => questions.text(questions.choose(draft.museum, player, named))
+    :yes_or_no(holds) => if questions.choose(draft.museum, player, none) is some(question) {
+      commands.answer_question(edit draft, player, line.SessionId(1), question, holds, now)
+    } else {
+      ""
+    }
     :nothing | :quit => ""
   } catch refusal {
     "! {refusal.message}"
@@ -207,6 +214,11 @@ const lines_to_try: List<Text> = [
   "remove object 001",
   "vouch object 001 has no part 1",
   "retract object 001 has part 1",
+  "question",
+  "question object 001",
+  "question saw",
+  "yes",
+  "no",
   "answer object 000",
   "answer object 001",
   "answer object 002",

@@ -1,0 +1,42 @@
+// The sphinx's questions on one connection. None of this is saved.
+import cores
+import server/listener
+import ./commands
+import ./line { SessionId }
+import ./questions { Question }
+import ./refusal { Refusal }
+import ./state { change, database, State }
+import ./words { ObjectName, PlayerName }
+
+pub type Interview {
+  player: PlayerName,
+  named: ObjectName? = none,  // the object that her questions keep to
+  asked: Question? = none,    // the last that was shown, which may have been withdrawn since
+}
+
+pub fn Interview.new(player: PlayerName) -> Interview { Interview { player } }
+
+// Replaces any open question. This and the other methods return the reply, and leave the question
+// open if they're refused.
+pub fn Interview.begin(edit self, named: ObjectName?) -> Text {
+  state = database.state()
+  if named is some(object) and not state.museum.objects.has(object) { fail Refusal.no_such_object }
+  @named = named
+  @ask_next(state)
+}
+
+pub fn Interview.answer(edit self, session: SessionId, holds: Bool) -> Text {
+  question = @asked else fail Refusal.no_question
+  noted = change((state, now) => {
+    commands.answer_question(edit state, @player, session, question, holds, now)
+  })
+
+  "{noted}\n{@ask_next(database.state())}"
+}
+
+// Choosing takes a while in a large museum, so other players are served meanwhile.
+fn Interview.ask_next(edit self, state: Frozen<State>) -> Text {
+  @asked = cores.compute(() => questions.choose(state.museum, @player, @named))
+    else fail listener.EndReason.aborted
+  questions.text(@asked)
+}
