@@ -6,12 +6,14 @@ import ./line { SessionId }
 import ./questions { Question }
 import ./refusal { Refusal }
 import ./state { change, database, State }
+import ./survey { Skips }
 import ./words { ObjectName, PlayerName }
 
 pub type Interview {
   player: PlayerName,
   named: ObjectName? = none,  // the object that her questions keep to
   asked: Question? = none,    // the last that was shown, which may have been withdrawn since
+  skips: Skips = Map(),
 }
 
 pub fn Interview.new(player: PlayerName) -> Interview { Interview { player } }
@@ -34,9 +36,17 @@ pub fn Interview.answer(edit self, session: SessionId, holds: Bool) -> Text {
   "{noted}\n{@ask_next(database.state())}"
 }
 
+pub fn Interview.skip(edit self) -> Text {
+  state = database.state()
+  question = @asked else fail Refusal.no_question
+  if question.is_withdrawn(state.museum) { fail Refusal.no_question }
+  @skips.get_or_insert(question.object, Set()).add(question.about)
+  "Skipped.\n{@ask_next(state)}"
+}
+
 // Choosing takes a while in a large museum, so other players are served meanwhile.
 fn Interview.ask_next(edit self, state: Frozen<State>) -> Text {
-  @asked = cores.compute(() => questions.choose(state.museum, @player, @named))
+  @asked = cores.compute(() => questions.choose(state.museum, @player, @named, @skips))
     else fail listener.EndReason.aborted
   questions.text(@asked)
 }

@@ -686,12 +686,61 @@ test "two players describe a new object by answering her questions" {
   })
 }
 
+test "a skipped question isn't asked again, except on another connection" {
+  with_server(() => {
+    stock_with_kite()
+    confirm(["kite has no teeth", "kite cannot eat"])
+    expect act("ann", "vouch kite has a tail")
+    expect say("cy", "question") == asks("kite has a tail")
+    expect say("cy", "yes")
+      == "Noted. Confirmed: kite has a tail (2 for, 0 against).\n{asks("spoon has a tail")}"
+    for next in [asks("comb has a tail"), asks("dog has a tail"), no_more] {
+      expect say("cy", "skip") == "Skipped.\n{next}"
+    }
+
+    expect say("cy", "question spoon") == no_more
+    _ = log_in("cy again", "cy")
+    expect say("cy again", "skip") == no_question
+    expect say("cy again", "question") == asks("spoon has a tail") and act("cy again", "yes")
+    expect say("cy again", "look spoon")
+      .ends_with("Unconfirmed: spoon has a tail (1 for, 0 against, needs 1 more).")
+  })
+}
+
+test "she asks in the affirmative, and a player's own voice leads only them to more questions" {
+  with_server(() => {
+    stock_museum()
+    join("cy")
+    expect act("ann", "vouch dog cannot fly")
+    expect say("bo", "question") == asks("dog can fly")
+    expect say("bo", "yes")
+      == "Noted. Unconfirmed: dog can fly (1 for, 1 against, needs 2 more).\n{asks("comb can fly")}"
+    expect say("cy", "question") == asks("dog can fly")
+    expect say("cy", "skip") == "Skipped.\n{no_more}"
+  })
+}
+
+test "being asked and skipping change nothing, and a skip stays if the name is added again" {
+  with_server(() => {
+    stock_with_kite()
+    views = ["museum", "notebook", "scores", "look kite", "look dog"]
+    before = views.map(line => say("bo", line))
+    expect say("cy", "question kite") == asks("kite has teeth")
+    expect say("cy", "skip") == "Skipped.\n{asks("kite can eat")}"
+    expect views.map(line => say("bo", line)) == before
+
+    expect act("ann", "remove kite") and act("ann", "add kite")
+    expect say("cy", "question kite") == asks("kite can eat")
+    expect say("bo", "question kite") == asks("kite has teeth")
+  })
+}
+
 test "a question is withdrawn when its object is removed, even if the name is added again" {
   with_server(() => {
     stock_with_kite()
     expect say("cy", "question kite") == asks("kite has teeth")
     expect act("ann", "remove kite")
-    reply = each("yes", "no")
+    reply = each("yes", "no", "skip")
     if each(true, false) { expect say("cy", reply) == no_question }
     expect act("ann", "add kite")
     expect say("cy", reply) == no_question

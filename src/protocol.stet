@@ -8,6 +8,7 @@ pub type Request =
   | command(Command)
   | question(ObjectName?)
   | yes_or_no(Bool)
+  | skip
   | nothing
   | quit
 
@@ -45,6 +46,7 @@ pub const help = """
   retract OBJECT FACT     take back what you vouched for
   question [OBJECT]       have her ask you what she needs to know
   yes, no                 answer her question, which vouches for the fact or its denial
+  skip                    pass over her question, and hear the next
   notebook [PAGE]         see which objects she cannot tell apart
   scores                  see who has the most passages and credit
   quit                    disconnect
@@ -66,6 +68,7 @@ pub fn parse(line: [u8]) -> Request {
     "question" => :question(parse_object(rest))
     "yes" if rest.is_empty() => :yes_or_no(true)
     "no" if rest.is_empty() => :yes_or_no(false)
+    "skip" if rest.is_empty() => :skip
     "notebook" if rest.is_empty() => :query(:notebook(1))
     "notebook" => :query(:notebook(rest.join(" ").to_int() else fail Refusal.no_such_page))
     "wait" if rest.is_empty() => :command(:wait)

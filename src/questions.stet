@@ -4,7 +4,7 @@ import bitset { BitSet }
 import ./clues { Clue, Trait, WordedClue }
 import ./counts { Counts }
 import ./museum { Museum }
-import ./survey { Survey, Topic }
+import ./survey { Skips, Survey, Topic }
 import ./words { ObjectName, PlayerName }
 
 pub data Question {
@@ -45,8 +45,8 @@ data Rank {
 Rank is Ordered
 
 // If an object is `named`, she keeps to it.
-pub fn choose(museum: Museum, player: PlayerName, named: ObjectName?) -> Question? {
-  survey = Survey(museum, player, named)
+pub fn choose(museum: Museum, player: PlayerName, named: ObjectName?, skips: Skips) -> Question? {
+  survey = Survey(museum, player, named, skips)
   lookalikes = survey.lookalikes()
   all_lookalikes = count_lookalikes(lookalikes, BitSet().complement(survey.names.size))
   var best: (Rank, Trait)? = none

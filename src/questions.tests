@@ -7,8 +7,8 @@ const now = Moment.epoch()
 fn parsed(fact: Str) -> WordedClue { clues.parse(words.split(fact)) else panic("it's a fact") }
 
 // What she asks Ann, as in "kite has teeth", or "" if there's nothing.
-fn asked(museum: Museum, named: ObjectName? = none) -> Text {
-  question = choose(museum, "ann", named) else return ""
+fn asked(museum: Museum, named: ObjectName? = none, skips: Skips = Map()) -> Text {
+  question = choose(museum, "ann", named, skips) else return ""
   text(question).trim_prefix("Is it true that ").trim_suffix("? Type: yes, no or skip")
 }
 
@@ -81,6 +81,7 @@ type Model {
   on_show: Set<Text> = Set(),
   voices: Map<Pair, Map<Text, Bool>> = Map(),
   wordings: Map<Pair, Text> = Map(),
+  skipped: Set<Pair> = Set(),
 }
 
 fn Model.sides(self, pair: Pair) -> List<Bool> { @voices.get(pair)?.values() else [] }
@@ -99,6 +100,7 @@ fn Model.may_ask(self, object: Text, fact: Text, named: Text?) -> Bool {
   is_known_elsewhere = @objects.any(other => other != object and @known((other, fact)) is not none)
   (named is none or named == object)
     and @known((object, fact)) is none
+    and not @skipped.has((object, fact))
     and (not @sides((object, fact)).is_empty()
       or (is_known_elsewhere and (@on_show.has(object) or named == object)))
 }
@@ -187,18 +189,24 @@ fn random_museum(edit rng: random.Rng, objects: Int, voices: Int) -> (Museum, Mo
   (museum, model)
 }
 
-// Ann answers each question at random, until there are none or she's had enough.
+// Ann answers or skips each question at random, until there are none or she's had enough.
 fn expect_model_questions(edit rng: random.Rng, objects: Int) {
   voices = rng.between(0, 4 * objects)
   var (museum, model) = random_museum(edit rng, objects, voices)
   named: Text? = if rng.chance(0.3) { rng.choice(model.objects) } else { none }
+  var skips: Skips = Map()
   for _ in 0..40 {
     pair = model.questions(named).first() else break
-    expect asked(museum, named) == model.worded(pair)
-    speak(edit museum, edit model, "ann", pair, rng.chance(0.5), "")
+    expect asked(museum, named, skips) == model.worded(pair)
+    if rng.chance(0.5) {
+      speak(edit museum, edit model, "ann", pair, rng.chance(0.5), "")
+    } else {
+      skips.get_or_insert(pair.0, Set()).add(parsed(pair.1).clue.about)
+      model.skipped.add(pair)
+    }
   }
 
-  expect (asked(museum, named) == "") == model.questions(named).is_empty()
+  expect (asked(museum, named, skips) == "") == model.questions(named).is_empty()
 }
 
 test "she asks the model's first question, and has none only when the model hasn't" (seed: u64) {

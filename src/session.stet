@@ -42,6 +42,7 @@ pub fn run(edit connection: listener.Connection, player: PlayerName) {
         change((state, now) => commands.run(edit state, player, session.id, command, now))
       :question(named) => interview.begin(named)
       :yes_or_no(holds) => interview.answer(session.id, holds)
+      :skip => interview.skip()
       :nothing => continue
       :quit => return connection.send("Farewell.\n")
     } catch Refusal(refusal) {

@@ -181,13 +181,13 @@ fn told(state: State, player: PlayerName, typed: Str) -> Text {
   reply = match protocol.parse(typed) {
     :query(query) => queries.run(draft, player, query)
     :command(command) => commands.run(edit draft, player, line.SessionId(1), command, now)
-    :question(named) => questions.text(questions.choose(draft.museum, player, named))
-    :yes_or_no(holds) => if questions.choose(draft.museum, player, none) is some(question) {
+    :question(named) => questions.text(questions.choose(draft.museum, player, named, Map()))
+    :yes_or_no(holds) => if questions.choose(draft.museum, player, none, Map()) is some(question) {
       commands.answer_question(edit draft, player, line.SessionId(1), question, holds, now)
     } else {
       ""
     }
-    :nothing | :quit => ""
+    :skip | :nothing | :quit => ""
   } catch refusal {
     "! {refusal.message}"
   }

@@ -6,12 +6,16 @@ import ./facts { Fact }
 import ./museum { Museum }
 import ./words { ObjectName, PlayerName }
 
-// The objects that someone has spoken of, for one trait.
+// The traits that a player has skipped, for each object.
+pub type Skips = Map<ObjectName, Set<Trait>>
+
+// How each object stands on one trait.
 pub data Topic {
   having: BitSet = BitSet(),     // known to have it
   lacking: BitSet = BitSet(),    // known not to
   unsettled: BitSet = BitSet(),  // known neither way
   one_short: BitSet = BitSet(),  // the unsettled ones that one more voice could settle
+  skipped: BitSet = BitSet(),
 }
 
 pub type Survey {
@@ -22,12 +26,18 @@ pub type Survey {
 }
 
 // If an object is `named`, she may ask about no other.
-pub fn Survey.new(museum: Museum, player: PlayerName, named: ObjectName?) -> Survey {
+pub fn Survey.new(museum: Museum, player: PlayerName, named: ObjectName?, skips: Skips) -> Survey {
   names = museum.objects.all().keys()
   var survey = Survey { names }
   for object, name in names {
     for row in museum.facts.all().under(name) {
       survey.add_fact(object, row.key().1, row.value(), player)
+    }
+
+    if skips.get(name) is some(traits) {
+      for about in traits {
+        survey.topics.get_or_insert(about, Topic {}).skipped.add(object)
+      }
     }
 
     if (named is none or named == name) and not museum.is_at_witness_limit(name, player) {
@@ -63,6 +73,7 @@ pub fn Survey.askable(self, topic: Topic) -> BitSet {
     objects.remove_all(topic.lacking)
   }
 
+  objects.remove_all(topic.skipped)
   objects
 }
 
