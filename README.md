@@ -23,7 +23,19 @@ bring a friend or open a second terminal. Ann types:
     vouch spoon has no teeth
     vouch spoon cannot eat
 
-Bo types `join bo wind and water` and the same six `vouch` lines, and then goes to the gate:
+Bo types `join bo wind and water`, and lets her ask for what she needs:
+
+    question
+    Is it true that comb can eat? Type: yes, no or skip
+    no
+    Noted. Confirmed: comb cannot eat (2 for, 0 against).
+    Is it true that dog can eat? Type: yes, no or skip
+    yes
+    Noted. Confirmed: dog can eat (2 for, 0 against).
+    Is it true that spoon can eat? Type: yes, no or skip
+
+He answers `no`, and then `yes`, `no` and `yes` about the teeth of the comb, the spoon and the dog.
+She has no more questions, so he goes to the gate:
 
     wait
     You are number 1 in line.
@@ -42,6 +54,8 @@ Bo types `join bo wind and water` and the same six `vouch` lines, and then goes 
 | `museum`, `look OBJECT` | list the museum and the storeroom, or the facts about one object |
 | `add OBJECT`, `remove OBJECT` | give an object, or clear out one that has no confirmed facts |
 | `vouch OBJECT FACT`, `retract OBJECT FACT` | stand behind a fact, or stop. It begins with has, has no, can, cannot, is or is not |
+| `question [OBJECT]` | have her ask you what she needs to know, about anything or about one object |
+| `yes`, `no`, `skip` | vouch for the fact that she asked, or for its denial, or pass over it. She then asks the next |
 | `notebook [PAGE]` | see which objects she can't tell apart, and what she'd like to know |
 | `scores`, `help`, `quit` | see the leaders, list the commands, or disconnect |
 
@@ -50,8 +64,8 @@ fact about it, or a denial, is first confirmed, and then stays until it's remove
 their credit when a riddle ends. A player is asked at most 100 riddles in a calendar day, by UTC.
 
 A line that begins with `*` is news, and can come at any time. One that begins with `!` is a refusal.
-Everything but the line at the gate is saved in the data folder. The connection isn't encrypted, so
-don't use a password that matters. NOTES.md has the finer rules.
+Everything but the line at the gate, open questions and skips is saved in the data folder. The
+connection isn't encrypted, so don't use a password that matters. NOTES.md has the finer rules.
 
 ## Limits
 - There's no moderator, and one person with two accounts is two witnesses. They can confirm anything,

@@ -336,7 +336,7 @@ test "a place in line lasts as long as the connection that took it" {
 const comb_riddle = "I have teeth, but I cannot eat. What am I?"
 
 const needs_material =
-  "* The sphinx needs material. You keep your place. To help her, type: notebook"
+  "* The sphinx needs material. You keep your place. To help her, type: question"
 
 const sample_facts = [
   "comb has teeth", "comb cannot eat", "dog has teeth", "dog can eat", "spoon has no teeth",
@@ -683,6 +683,51 @@ test "two players describe a new object by answering her questions" {
     expect say("bo", "no") == "Noted. Confirmed: kite cannot eat (2 for, 0 against).\n{no_more}"
     expect say("bo", "notebook").lines()[1..].map(line => line.cut('.').0.trim())
       == ["kite and spoon"]
+  })
+}
+
+test "Bo confirms the sample museum as README.md shows" {
+  with_server(() => {
+    for name in ["ann", "bo"] { join(name) }
+    for object in ["comb", "dog", "spoon"] { expect act("ann", "add {object}") }
+    for fact in sample_facts { expect act("ann", "vouch {fact}") }
+    var heard = say("bo", "question")
+    for (statement, reply) in [
+      ("comb can eat", "no"),
+      ("dog can eat", "yes"),
+      ("spoon can eat", "no"),
+      ("comb has teeth", "yes"),
+      ("spoon has teeth", "no"),
+      ("dog has teeth", "yes"),
+    ] {
+      expect heard.ends_with(asks(statement))
+      heard = say("bo", reply)
+      expect heard.starts_with("Noted. Confirmed:")
+    }
+
+    expect heard.ends_with(no_more) and approach("bo") == "* Riddle 1: {comb_riddle}"
+  })
+}
+
+test "help lists the commands for her questions" {
+  with_server(() => {
+    join("ann")
+    help = say("ann", "help")
+    for command in ["question [OBJECT]", "yes, no", "skip"] { expect help.contains("\n{command} ") }
+  })
+}
+
+test "a traveler can answer a stumped sphinx's questions, in line and with a riddle" {
+  with_server(() => {
+    stock_with_kite()
+    confirm(["kite can fly"])
+    expect approach("cy") == needs_material
+    expect say("cy", "question") == asks("kite has teeth")
+    expect say("cy", "no") == "{noted_once("kite has no teeth")}\n{asks("spoon can fly")}"
+    expect say("bo", "question") == asks("kite has teeth") and act("bo", "no")
+    expect hear("cy") == "* Riddle 1: {comb_riddle}"
+    expect say("cy", "no").starts_with(noted_once("spoon cannot fly"))
+    expect say("cy", "answer comb") == "{comb_is_right}\n{credit_news(1)}"
   })
 }
 

@@ -39,7 +39,7 @@ pub fn report(state: State, name: PlayerName, seen: News) -> Text {
   }
 
   if state.line.is_stalled(name) and not seen.is_stalled {
-    text.add("* The sphinx needs material. You keep your place. To help her, type: notebook\n")
+    text.add("* The sphinx needs material. You keep your place. To help her, type: question\n")
   }
 
   text
