@@ -18,6 +18,8 @@ museum
 answer kite
 answer comb
 scores
+question
+no
 quit
 """
 
@@ -29,6 +31,9 @@ Yes, comb. The gate swings open, and you enter the city. You have earned 1 passa
 Solvers: cy 1
 Contributors: ann 1, bo 1
 You have 1 passage and 0 credit.
+Is it true that kite has teeth? Type: yes, no or skip
+Noted. Unconfirmed: kite has no teeth (1 for, 0 against, needs 1 more).
+Is it true that kite can eat? Type: yes, no or skip
 Farewell.
 """
 
