@@ -112,6 +112,17 @@ pub fn run(
     state.museum.objects.row(object) is none and state.museum.facts.count_in(:under(object)) == 0
   }
 
+  // A question is withdrawn exactly when its object is removed, and nothing brings it back.
+  claim if succeeds {
+    every question: Question {
+      if question.last_number <= old state.museum.last_number {
+        question.last_number <= state.museum.last_number
+          and question.is_withdrawn(state.museum)
+            == (question.is_withdrawn(old state.museum) or command == :remove(question.object))
+      }
+    }
+  }
+
   claim if succeeds { museum.has_right_revision(old state.museum, state.museum) }
 
   // A player passes the gate if they name their own riddle's answer, and nobody passes otherwise.
@@ -208,6 +219,13 @@ pub fn answer_question(
   holds: Bool,
   now: Moment,
 ) -> Text {
+  // It changes the player's own voice on the fact and object that they were shown, and no other.
+  claim if succeeds {
+    state.museum.has_one_new_voice(old state.museum, question.object, question.about, player, holds)
+  }
+
+  claim if question.is_withdrawn(old state.museum) { fails and identical(state, old state) }
+
   if question.is_withdrawn(state.museum) { fail Refusal.no_question }
   statement = Statement { object: question.object, said: question.said(holds) }
   run(edit state, player, session, :vouch([statement]), now)
