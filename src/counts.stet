@@ -20,6 +20,12 @@ pub fn Counts.add(edit self, objects: BitSet) {
 
 // Keeps just those of the objects that have the highest count among them.
 pub fn Counts.keep_highest(self, edit objects: BitSet) {
+  claim every object: Int {
+    if objects.has(object) { (old objects).has(object) }
+  }
+
+  claim (any object: Int { objects.has(object) }) == any object: Int { (old objects).has(object) }
+
   for digit in reverse @digits {
     if objects.has_any(digit) { objects.retain_all(digit) }
   }

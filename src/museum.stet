@@ -264,7 +264,7 @@ pub fn Museum.facts_about(self, object: ObjectName) -> List<(Trait, Fact)> {
 
   if not @objects.has(object) { fail Refusal.no_such_object }
 
-  // Every vouch comes here, so the facts are moved. `map` would copy each a second time.
+  // The facts are moved, since `map` would copy each a second time.
   rows = @facts.all().under(object).to_list()
   spec pairs = rows.map(((key, fact)) => (key.1, fact))
   var label = List<(Trait, Fact)>()
@@ -295,7 +295,7 @@ pub fn Museum.is_at_fact_limit(self, object: ObjectName) -> Bool {
 
 // Whether the witness has a voice on as many of the object's facts as one player may.
 pub fn Museum.is_at_witness_limit(self, object: ObjectName, witness: PlayerName) -> Bool {
-  vouched = @facts_about(object).count(((_, fact)) => fact.voices.has(witness))
+  vouched = @facts.all().under(object).values().count(fact => fact.voices.has(witness))
   vouched >= max_facts_per_object_and_witness
 }
 

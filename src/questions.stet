@@ -46,11 +46,33 @@ Rank is Ordered
 
 // If an object is `named`, she keeps to it.
 pub fn choose(museum: Museum, player: PlayerName, named: ObjectName?, skips: Skips) -> Question? {
+  // She asks only what she may, and has no question only when there's nothing that she may ask.
+  claim if result is some(question) {
+    survey.may_ask(museum, player, named, skips, question.object, question.about)
+      and question.last_number == museum.last_number
+  } else {
+    every object: ObjectName, about: Trait {
+      not survey.may_ask(museum, player, named, skips, object, about)
+    }
+  }
+
+  // Nobody is asked what's confirmed, or what they have a voice on.
+  claim if result is some(question) {
+    museum.confirmed(question.object, question.about) is none
+      and museum.voice(question.object, question.about, player) is none
+  }
+
   survey = Survey(museum, player, named, skips)
   lookalikes = survey.lookalikes()
   all_lookalikes = count_lookalikes(lookalikes, BitSet().complement(survey.names.size))
   var best: (Rank, Trait)? = none
   for about, topic in survey.topics {
+    invariant if best is some((rank, chosen)) {
+      survey.offers(rank.object, chosen)
+    } else {
+      every i: Int, other: Trait { _rest.has(other) or not survey.offers(i, other) }
+    }
+
     object = best_object(survey.askable(topic), topic, lookalikes, all_lookalikes) else continue
     rank = rank_of(object, about, topic, lookalikes[object])
     if best is some((best_rank, _)) and best_rank < rank { continue }
@@ -82,6 +104,12 @@ fn best_object(
   lookalikes: [BitSet],
   all_lookalikes: Counts,
 ) -> Size? {
+  claim if result is some(object) {
+    (old askable).has(object)
+  } else {
+    every object: Int { not (old askable).has(object) }
+  }
+
   if askable.is_empty() { return none }
   var objects = askable
   if objects.has_any(topic.one_short) { objects.retain_all(topic.one_short) }
