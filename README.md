@@ -71,7 +71,7 @@ connection isn't encrypted, so don't use a password that matters. NOTES.md has t
 - There's no moderator, and one person with two accounts is two witnesses. They can confirm anything,
   or dispute an object's facts and remove it. Each account also has its own 100 riddles a day.
 - The archive stays in memory, and grows with each riddle. A count for each player and day on which
-  they were asked one stays there too.
+  they were asked one stays there too, and so do a connection's skips until it ends.
 - She never gives up a search, which in a contrived museum can take very long. Those in line hear
   nothing meanwhile.
 - She doesn't understand English. She takes a fact as it's worded, and picks a reading of an unclear
@@ -123,6 +123,15 @@ panics. They begin once a line has been read as a command from a signed-in playe
 - The pairs that are picked for the notebook's pages are those that no confirmed fact tells apart,
   each once, 15 to a page. Printing them, and her question about each, is only tested.
 
+**Of her questions:**
+- The question that she chooses is one that NOTES.md says she may ask, in the museum as it stood when
+  she began to choose. So it's never about what's confirmed, or what the player has a voice on. She
+  finds none only when there's none. Counting a witness's 100 facts is only tested, and so are which
+  question comes first and its wording.
+- A yes or no changes that player's voice on the question's fact and object, and no other voice. It's
+  refused if the object has been removed since, whatever has been added. Keeping a connection's open
+  question and its skips is only tested.
+
 ## What's checked, but not proved
 - Before a riddle is saved, separate code reads its text as a traveler would. Nothing is saved unless
   that gives exactly its clues.
@@ -132,24 +141,30 @@ panics. They begin once a line has been read as a command from a signed-in playe
 - Against a plain model: that she finds a riddle whenever one is left, and which ones she prefers,
   with up to six objects. That her first search finds a first riddle, with up to 31. Every line of
   the notebook, with up to 130. Each day's 100 riddles, across restarts and jumps of the clock.
+  Which question comes first, and its article, with up to 130 objects.
 - With simulated crashes, bad disks and races: that a riddle isn't lost or repeated, that a passage
   or a credit is kept and earned once, that a wrong guess stays used, and that no voice is lost.
-- By changing a secret: that replies and news don't depend on a password's hash, or give away the
-  answer to a riddle that's still open.
+- By changing a secret: that replies, questions and news don't depend on a password's hash, or give
+  away the answer to a riddle that's still open.
 - By examples: reading commands, that facts which players can type pass the check of a riddle's
   text, signing in, the order of the line, that a stumped sphinx wakes at a new revision, that she
-  stops trying harder when nobody waits, who gets credit, and the limits.
+  stops trying harder when nobody waits, who gets credit, that being asked or skipping changes
+  nothing, and the limits.
 
 test/play.py plays the built server with a crowd. slow/largest.sh does that in the largest museum,
 of 300,000 facts, where a riddle or the notebook takes about 0.1 s and the server about 120 MB. If no
 two objects share a trait, it's about 0.3 s and 250 MB, or 750 MB when a crowd opens the notebook.
 A riddle with 10,000 contributors takes about 0.06 s to end, and holds about 0.9 MB until it does.
+slow/questions.py times a question in such museums, which is 0.2 to 0.4 s. Twenty at once take about
+2 s and 500 MB on four cores, and other players wait about 0.02 s at most.
 test/old_data.py opens a game that was saved before there was a storeroom.
 
 ## The code
 - **main**, **talk**, **sign_in**, **session** and **news** run the server and each connection.
 - **protocol**, **words** and **clues** read lines, and **commands**, **queries**, **notebook** and
   **wording** reply to them.
+- **interview** keeps a connection's open question. **questions** chooses it from a **survey** of
+  what the player knows, with the help of **counts**.
 - **state** is the saved game, made of **museum**, **facts**, **players**, **line**, **archive** and
   **tally**.
 - **sphinx** runs in the background. She searches a **catalog** with **compose**, and **riddles**
