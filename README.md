@@ -128,9 +128,10 @@ panics. They begin once a line has been read as a command from a signed-in playe
   she began to choose. So it's never about what's confirmed, or what the player has a voice on. She
   finds none only when there's none. Counting a witness's 100 facts is only tested, and so are which
   question comes first and its wording.
-- A yes or no changes that player's voice on the question's fact and object, and no other voice. It's
-  refused if the object has been removed since, whatever has been added. Keeping a connection's open
-  question and its skips is only tested.
+- A yes or no that's accepted changes that player's voice on the question's fact and object, and no
+  other voice. It's refused if the object has been removed since, whatever has been added. That it's
+  otherwise accepted as `vouch` would be is only tested, and so is keeping a connection's open
+  question and its skips.
 
 ## What's checked, but not proved
 - Before a riddle is saved, separate code reads its text as a traveler would. Nothing is saved unless
@@ -156,7 +157,7 @@ of 300,000 facts, where a riddle or the notebook takes about 0.1 s and the serve
 two objects share a trait, it's about 0.3 s and 250 MB, or 750 MB when a crowd opens the notebook.
 A riddle with 10,000 contributors takes about 0.06 s to end, and holds about 0.9 MB until it does.
 slow/questions.py times a question in such museums, which is 0.2 to 0.4 s. Twenty at once take about
-2 s and 500 MB on four cores, and other players wait about 0.02 s at most.
+2 s and 500 MB on four cores, and other players wait about 0.03 s at most.
 test/old_data.py opens a game that was saved before there was a storeroom.
 
 ## The code
