@@ -1,9 +1,5 @@
 # Notes
 
-## Open questions
-- Should a skip be forgotten when its object is removed and the name is added again? The question is
-  withdrawn then, but skips are only said to end with the connection. For now the skip stays.
-
 ## Rules that must always hold
 1. My riddle fits exactly one object in the museum as it stood when I was asked.
 2. Every clue in my riddle is needed.
@@ -28,6 +24,8 @@
 17. She never asks me what's confirmed or what I have a voice on, and says that she has no more
     questions only when that's so.
 18. Her questions give away nothing about an open riddle.
+19. A past riddle reads exactly as it was asked, with the answer that it had then, even after a crash.
+20. Reading the history changes nothing in the game.
 
 ## Other rules
 - A fact is confirmed while two more players vouch for it than against it.
@@ -89,8 +87,14 @@
 - The next question, or the line that there are no more, follows a `yes`, `no` or `skip` that isn't
   refused. It keeps to the object if `question` named one, and there are no more if that has gone.
 - A connection has at most one open question, which `question` replaces, even with none. Other
-  commands, news and refusals leave it open. It ends with the connection, as skips do, and is
-  withdrawn if its object is removed, even if that name is added again.
+  commands, news and refusals leave it open. It ends with the connection, and is withdrawn if its
+  object is removed, even if that name is added again.
+- A skip stays until its connection ends, even if the object is removed and its name is added again.
+- A riddle is past once it's solved, failed or given up. Until then `history` neither lists nor counts
+  it, since either would give away its answer (rule 12). One that ended before there was a history is
+  left out, but one that was open then goes in when it ends.
+- `history` gives the count, with commas from 1,000, and the ten with the highest numbers, whenever
+  they ended. `history OBJECT` goes by the answer's name alone, which needn't be in the museum.
 - Before sign-in, a failed login, a line that isn't a command or five minutes of silence closes the
   connection. Wrong passwords for a name delay its owner's login too.
 - The limits are 256 bytes a line (257 before sign-in), 250 bytes for a name and password together,
