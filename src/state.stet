@@ -6,6 +6,7 @@ import server/store
 import ./archive { Archive }
 import ./clues
 import ./hearing
+import ./history { History }
 import ./line { Line }
 import ./museum { Museum }
 import ./players { Judgment, Player, Trial }
@@ -22,6 +23,7 @@ pub type State {
   pub line: Line = Line(),
   pub readonly archive: Archive = Archive(),
   pub readonly tally: Tally = Tally(),
+  pub readonly history: History = History(),
 
   // Who will be credited when each traveler's riddle ends. It's private, since it hints at the
   // answer. It may name every player, so it isn't in the Trial, which is saved again at each
@@ -115,6 +117,18 @@ pub State is saved_state.Stored {
     kept_limit =
       tx.keeps_rule("nobody is asked more than 100 riddles in a day", riddles_are_counted)
     proved require kept_limit
+
+    history_is_fixed = after.history.riddles.all_old_rows(before.history.riddles, _ => false)
+    kept_history = tx.keeps_rule("a past riddle never changes", history_is_fixed)
+    proved require kept_history
+
+    endings_are_recorded = after.players.all_changes(before.players, (_, was, now) => {
+      if was?.trial is some(trial) and now?.trial is none { after.history.has(trial) } else { true }
+    })
+
+    kept_endings =
+      tx.keeps_rule("a riddle that ends enters the history as it was asked", endings_are_recorded)
+    proved require kept_endings
   }
 }
 
@@ -299,7 +313,11 @@ pub fn State.guess(edit self, name: PlayerName, object: ObjectName, now: Moment)
 
   judgment = player.guess(object, now)
   @players.put(name, player)
-  if player.trial is none { @give_credit(name) }
+  if player.trial is none {
+    @give_credit(name)
+    @history.record(trial)
+  }
+
   judgment
 }
 
@@ -308,9 +326,11 @@ pub fn State.give_up(edit self, name: PlayerName, now: Moment) {
   claim identical(@museum, old @museum)
 
   var player = @player(name)
+  trial = player.open_trial()
   player.give_up(now)
   @players.put(name, player)
   @give_credit(name)
+  @history.record(trial)
 }
 
 // Credits the contributors to the traveler's riddle, which has just ended.

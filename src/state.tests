@@ -158,6 +158,27 @@ test "a riddle can't go uncounted or over the day's limit, and a count can't be 
   expect broken_by(state => { state.tally = Tally() }) == rule
 }
 
+test "a past riddle can't be lost" {
+  expect broken_by(state => { state.history = History() }) == "a past riddle never changes"
+}
+
+test "a riddle that ends can't be left out of the history, or go in with anything changed" {
+  broken = broken_from(game_with_open_riddle(), state => {
+    var trial = state.player("ann").open_trial(), history = copy state.history
+    state.give_up("ann", now)
+    match each(0..4) {
+      0 => {}
+      1 => history.record(Trial { ..trial, number: 3 })
+      2 => history.record(Trial { ..trial, recital: "I have a part 1. What am I?" })
+      else => history.record(Trial { ..trial, riddle: riddle(0, [(1, :yes)]) })
+    }
+
+    state.history = history
+  })
+
+  expect broken == "a riddle that ends enters the history as it was asked"
+}
+
 test "there's room for 10,000 players" {
   var state = State {}
   for n in 0..10_000 { state.add_player("player-{n}", "hash") }

@@ -1,0 +1,26 @@
+// The riddles that have ended, which any player may read. An open riddle is never here, so nothing
+// in this module can give away its answer.
+import server/store
+import ./players { Trial }
+import ./words { ObjectName }
+
+// It keeps its own words, since the museum may come to word the same clues differently.
+pub data PastRiddle { recital: Text, answer: ObjectName }
+
+// Riddles are filed by their numbers.
+pub type History { pub readonly riddles: store.Table<Int, PastRiddle> = store.Table() }
+
+pub History is store.Tables
+
+pub fn History.new() -> History { History {} }
+
+pub fn History.record(edit self, ended: Trial) {
+  @riddles.insert(ended.number, PastRiddle { recital: ended.recital, answer: ended.riddle.answer })
+}
+
+// Whether this riddle is here, with the number, the words and the answer that it was asked with.
+pub fn History.has(self, trial: Trial) -> Bool {
+  @riddles.get(trial.number) is some(past)
+    and past.recital == trial.recital
+    and past.answer == trial.riddle.answer
+}
