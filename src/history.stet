@@ -4,6 +4,8 @@ import server/store
 import ./players { Trial }
 import ./words { ObjectName }
 
+const riddles_shown = 10
+
 // It keeps its own words, since the museum may come to word the same clues differently.
 pub data PastRiddle { recital: Text, answer: ObjectName }
 
@@ -23,4 +25,16 @@ pub fn History.has(self, trial: Trial) -> Bool {
   @riddles.get(trial.number) is some(past)
     and past.recital == trial.recital
     and past.answer == trial.riddle.answer
+}
+
+// The reply to `history`.
+pub fn History.show(self) -> Text {
+  count = @riddles.size()
+  if count == 0 { return "No past riddles." }
+  var text = "{count.with_noun("past riddle")}:"
+  for (number, past) in @riddles.all().reversed().limit(riddles_shown).to_list() {
+    text.add("\n  Riddle {number}: {past.recital} Answer: {past.answer}.")
+  }
+
+  text
 }

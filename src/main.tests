@@ -960,6 +960,121 @@ test "contributors who end their riddles at once each get credit for both" {
   })
 }
 
+// ## Her past riddles
+
+const no_history = "No past riddles."
+const comb_line = "  Riddle 1: I have teeth, but I cannot eat. What am I? Answer: comb."
+const just_the_comb = "1 past riddle:\n{comb_line}"
+
+// Sends a line once any news has been heard, and returns the reply alone.
+fn consult(connection: Str, line: Str) -> Text {
+  _ = hear(connection)
+  say(connection, line)
+}
+
+// Gets in line, and returns the riddle with its number, as in "Riddle 1: I can eat. What am I?".
+fn take_riddle(connection: Str) -> Text {
+  _ = hear(connection)
+  approach(connection).strip_prefix("* ") else panic("a riddle comes as news")
+}
+
+fn past_line(riddle: Str, answer: Str) -> Text { "  {riddle} Answer: {answer}." }
+
+// The answer to one of the sample museum's riddles.
+fn sample_answer(riddle: Str) -> Text {
+  if riddle.ends_with(comb_riddle) { return "comb" }
+  if riddle.contains("I can eat") { "dog" } else { "spoon" }
+}
+
+// Cy has solved the sample museum's first riddle.
+fn solve_the_comb() {
+  stock_museum()
+  join("cy")
+  expect approach("cy") == "* Riddle 1: {comb_riddle}" and act("cy", "answer comb")
+}
+
+test "there are no past riddles before anyone has waited, and help lists the command" {
+  with_server(() => {
+    stock_museum()
+    expect say("ann", "history") == no_history
+    expect say("ann", "help").contains("\nhistory ")
+  })
+}
+
+test "anyone can read a riddle that has ended" {
+  with_server(() => {
+    solve_the_comb()
+    for name in ["ann", "cy", "tia"] { expect consult(name, "history") == just_the_comb }
+  })
+}
+
+test "the history has riddles that were solved or given up, and outlasts a crash" {
+  with_server(() => {
+    solve_the_comb()
+    second = take_riddle("cy")
+    expect act("cy", "answer {sample_answer(second)}")
+    third = take_riddle("cy")
+    expect act("cy", "give up")
+    expect second.starts_with("Riddle 2:") and third.starts_with("Riddle 3:")
+    lines = [third, second].map(riddle => past_line(riddle, sample_answer(riddle)))
+    for _ in 0..2 {
+      expect consult("ann", "history") == "3 past riddles:\n{lines.join("\n")}\n{comb_line}"
+      restart(["ann"])
+    }
+  })
+}
+
+test "an open riddle is neither listed nor counted, however it later ends" {
+  with_server(() => {
+    stock_museum()
+    _ = approach("tia")
+    expect act("tia", "answer dog")
+    for name in ["ann", "tia"] { expect say(name, "history") == no_history }
+
+    expect act("tia", each("answer comb", "answer spoon", "give up"))
+    for name in ["ann", "tia"] { expect consult(name, "history") == just_the_comb }
+  })
+}
+
+test "riddles are listed by number, and not by when they ended" {
+  with_server(() => {
+    stock_museum()
+    _ = approach("tia")
+    second = take_riddle("bo")
+    line = past_line(second, sample_answer(second))
+    expect act("bo", "give up") and say("bo", "history") == "1 past riddle:\n{line}"
+    expect act("tia", "give up") and say("tia", "history") == "2 past riddles:\n{line}\n{comb_line}"
+  })
+}
+
+// Cy solves every riddle of a museum where the cat has these parts and the egg has none. Returns
+// the lines that the history should have for them, highest number first.
+fn solve_cat_and_egg(parts: [Text]) -> List<Text> {
+  for name in ["ann", "bo", "cy"] { join(name) }
+  for object in ["cat", "egg"] { expect act("ann", "add {object}") }
+  for part in parts {
+    confirm(["cat has {part}", "egg has no {part.trim_prefix("a ")}"])
+  }
+
+  var lines = List<Text>()
+  for number in 1..=2 * parts.size {
+    riddle = take_riddle("cy")
+    answer = if riddle.contains("I have no ") { "egg" } else { "cat" }
+    expect riddle.starts_with("Riddle {number}:")
+      and say("cy", "answer {answer}").starts_with("Yes")
+    lines.push(past_line(riddle, answer))
+  }
+
+  lines.reversed()
+}
+
+test "the history counts every past riddle, and lists the ten with the highest numbers" {
+  with_server(() => {
+    lines = solve_cat_and_egg(List.filled_by(6, at => "part{at + 1}"))
+    expect say("cy", "history") == "12 past riddles:\n{lines[..10].join("\n")}"
+  })
+}
+
 // ## A day's riddles
 
 const come_back_tomorrow = "! She has asked you 100 riddles today. Come back after midnight UTC."

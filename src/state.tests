@@ -223,6 +223,7 @@ const lines_to_try: List<Text> = [
   "scores",
   "notebook",
   "notebook 9",
+  "history",
   "wait",
   "leave",
   "give up",
