@@ -57,7 +57,7 @@ She has no more questions, so he goes to the gate:
 | `question [OBJECT]` | have her ask you what she needs to know, about anything or about one object |
 | `yes`, `no`, `skip` | vouch for the fact that she asked, or for its denial, or pass over it. She then asks the next |
 | `notebook [PAGE]` | see which objects she can't tell apart, and what she'd like to know |
-| `history` | read her last ten riddles that have ended, with their answers |
+| `history [OBJECT]` | count the riddles that have ended, or those with one answer, and read the ten with the highest numbers |
 | `scores`, `help`, `quit` | see the leaders, list the commands, or disconnect |
 
 A new object waits in the storeroom, where it plays no part in riddles. It enters the museum when a

@@ -996,15 +996,33 @@ fn solve_the_comb() {
 test "there are no past riddles before anyone has waited, and help lists the command" {
   with_server(() => {
     stock_museum()
-    expect say("ann", "history") == no_history
-    expect say("ann", "help").contains("\nhistory ")
+    for line in ["history", "history comb", "history unicorn"] {
+      expect say("ann", line) == no_history
+    }
+
+    expect say("ann", "help").contains("\nhistory [OBJECT] ")
+  })
+}
+
+test "history refuses a badly formed name as look does" {
+  with_server(() => {
+    join("ann")
+    for name in ["x".repeat(41), "the", "c@t"] {
+      expect not act("ann", "history {name}")
+      expect say("ann", "history {name}") == say("ann", "look {name}")
+    }
+
+    expect say("ann", "history {"x".repeat(40)}") == no_history
   })
 }
 
 test "anyone can read a riddle that has ended" {
   with_server(() => {
     solve_the_comb()
-    for name in ["ann", "cy", "tia"] { expect consult(name, "history") == just_the_comb }
+    for name in ["ann", "cy", "tia"] {
+      for line in ["history", "history The Comb"] { expect consult(name, line) == just_the_comb }
+      for line in ["history dog", "history com"] { expect say(name, line) == no_history }
+    }
   })
 }
 
@@ -1017,8 +1035,11 @@ test "the history has riddles that were solved or given up, and outlasts a crash
     expect act("cy", "give up")
     expect second.starts_with("Riddle 2:") and third.starts_with("Riddle 3:")
     lines = [third, second].map(riddle => past_line(riddle, sample_answer(riddle)))
+    dog_number = if sample_answer(second) == "dog" { 2 } else { 3 }
     for _ in 0..2 {
       expect consult("ann", "history") == "3 past riddles:\n{lines.join("\n")}\n{comb_line}"
+      expect say("ann", "history dog")
+        == "1 past riddle:\n  Riddle {dog_number}: I can eat. What am I? Answer: dog."
       restart(["ann"])
     }
   })
@@ -1029,7 +1050,9 @@ test "an open riddle is neither listed nor counted, however it later ends" {
     stock_museum()
     _ = approach("tia")
     expect act("tia", "answer dog")
-    for name in ["ann", "tia"] { expect say(name, "history") == no_history }
+    for name in ["ann", "tia"] {
+      for line in ["history", "history comb"] { expect say(name, line) == no_history }
+    }
 
     expect act("tia", each("answer comb", "answer spoon", "give up"))
     for name in ["ann", "tia"] { expect consult(name, "history") == just_the_comb }
@@ -1044,6 +1067,29 @@ test "riddles are listed by number, and not by when they ended" {
     line = past_line(second, sample_answer(second))
     expect act("bo", "give up") and say("bo", "history") == "1 past riddle:\n{line}"
     expect act("tia", "give up") and say("tia", "history") == "2 past riddles:\n{line}\n{comb_line}"
+  })
+}
+
+test "a past riddle stays when its answer is removed, and when the name is added again" {
+  with_server(() => {
+    solve_the_comb()
+    for name in ["ann", "bo"] {
+      expect act(name, "retract comb has teeth") and act(name, "retract comb cannot eat")
+    }
+
+    for verb in ["remove", "add"] {
+      expect act("ann", "{verb} comb") and say("ann", "history comb") == just_the_comb
+    }
+  })
+}
+
+test "a riddle keeps its words though the museum changes while it's open" {
+  with_server(() => {
+    stock_museum()
+    _ = approach("tia")
+    for name in ["ann", "bo"] { expect act(name, "retract comb has teeth") }
+    confirm(["comb has the teeth"])
+    expect act("tia", "answer comb") and say("tia", "history comb") == just_the_comb
   })
 }
 
@@ -1068,10 +1114,24 @@ fn solve_cat_and_egg(parts: [Text]) -> List<Text> {
   lines.reversed()
 }
 
+test "a past riddle keeps its words when its fact is reworded" {
+  with_server(() => {
+    line =
+      solve_cat_and_egg(["a tail"]).first_where(it => it.ends_with("cat.")) else panic("no cat")
+    expect line.ends_with(": I have a tail. What am I? Answer: cat.")
+    for name in ["ann", "bo"] { expect act(name, "retract cat has a tail") }
+    confirm(["cat has the tail"])
+    expect say("cy", "look cat").contains("Confirmed: cat has the tail")
+    expect say("cy", "history cat") == "1 past riddle:\n{line}"
+  })
+}
+
 test "the history counts every past riddle, and lists the ten with the highest numbers" {
   with_server(() => {
     lines = solve_cat_and_egg(List.filled_by(6, at => "part{at + 1}"))
     expect say("cy", "history") == "12 past riddles:\n{lines[..10].join("\n")}"
+    of_cat = lines.filter(line => line.ends_with("Answer: cat."))
+    expect of_cat.size == 6 and say("cy", "history cat") == "6 past riddles:\n{of_cat.join("\n")}"
   })
 }
 

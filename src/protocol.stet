@@ -13,7 +13,14 @@ pub type Request =
   | quit
 
 // A query only reads.
-pub type Query = help | riddle | museum | look(ObjectName) | notebook(page: Int) | history | scores
+pub type Query =
+  | help
+  | riddle
+  | museum
+  | look(ObjectName)
+  | notebook(page: Int)
+  | history(ObjectName?)
+  | scores
 
 pub type Command =
   | add(ObjectName)
@@ -48,7 +55,7 @@ pub const help = """
   yes, no                 answer her question, which vouches for the fact or its denial
   skip                    pass over her question, and hear the next
   notebook [PAGE]         see which objects she cannot tell apart
-  history                 read her past riddles
+  history [OBJECT]        read her past riddles, or just those with one answer
   scores                  see who has the most passages and credit
   quit                    disconnect
   """
@@ -72,7 +79,8 @@ pub fn parse(line: [u8]) -> Request {
     "skip" if rest.is_empty() => :skip
     "notebook" if rest.is_empty() => :query(:notebook(1))
     "notebook" => :query(:notebook(rest.join(" ").to_int() else fail Refusal.no_such_page))
-    "history" if rest.is_empty() => :query(:history)
+    "history" if rest.is_empty() => :query(:history(none))
+    "history" => :query(:history(parse_object(rest)))
     "wait" if rest.is_empty() => :command(:wait)
     "leave" if rest.is_empty() => :command(:leave)
     "riddle" if rest.is_empty() => :query(:riddle)

@@ -26,7 +26,7 @@ pub fn run(state: State, player: PlayerName, query: protocol.Query) -> Text {
     :museum => list_objects(state.museum) + storeroom_line(state.museum)
     :look(object) => look(state.museum, object)
     :notebook(page) => notebook.show(state.museum, page) + storeroom_line(state.museum)
-    :history => state.history.show()
+    :history(named) => state.history.show(named)
     :scores => scores(state, player)
   }
 }

@@ -224,6 +224,8 @@ const lines_to_try: List<Text> = [
   "notebook",
   "notebook 9",
   "history",
+  "history object 000",
+  "history object 001",
   "wait",
   "leave",
   "give up",
