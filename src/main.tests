@@ -1135,6 +1135,41 @@ test "the history counts every past riddle, and lists the ten with the highest n
   })
 }
 
+test "reading the history changes nothing, in line or with a riddle or a question open" {
+  with_server(() => {
+    solve_the_comb()
+    expect act("ann", "add kite") and consult("tia", "question kite") == asks("kite has teeth")
+    for name in ["tia", "bo"] { _ = take_riddle(name) }
+    expect approach("cy") == needs_material
+
+    views = ["museum", "notebook", "scores", "look comb", "riddle", "history"]
+    before = views.map(line => say("tia", line))
+    for name in ["tia", "cy"] {
+      for line in ["history", "history comb"] { expect say(name, line) == just_the_comb }
+    }
+
+    expect views.map(line => say("tia", line)) == before
+    expect say("tia", "no").starts_with(noted_once("kite has no teeth"))
+    expect say("tia", "answer comb").ends_with("You have one more guess.")
+    expect say("cy", "wait") == "! You're already in line."
+  })
+}
+
+test "riddles that end at once each enter the history, and a reader sees whole ones" {
+  with_server(() => {
+    stock_museum()
+    for name in ["cy", "di"] { join(name) }
+    _ = approach("tia")
+    second = take_riddle("cy")
+    line = past_line(second, sample_answer(second))
+    both = "2 past riddles:\n{line}\n{comb_line}"
+    lines = [("di", "history"), ("tia", "answer comb"), ("cy", "give up")]
+    replies = simulate(only: [], () => tasks.map(lines, ((name, typed)) => say(name, typed)))
+    expect [no_history, just_the_comb, "1 past riddle:\n{line}", both].has(replies[0])
+    expect say("di", "history") == both
+  })
+}
+
 // ## A day's riddles
 
 const come_back_tomorrow = "! She has asked you 100 riddles today. Come back after midnight UTC."
@@ -1299,6 +1334,24 @@ test "whatever fails, credit comes once, and only with the end of its riddle" {
     }
 
     expect contributors("tia") == "ann 1, bo 1"
+  })
+}
+
+test "whatever fails, a riddle is in the history exactly when it has ended" {
+  with_server(() => {
+    stock_museum()
+    _ = approach("tia")
+    ending = each("answer comb", "give up")
+    reply = simulate(() => say("tia", ending))
+
+    restart(["tia"])
+    if act("tia", "riddle") {
+      expect not reply.contains("comb")
+      for line in ["history", "history comb"] { expect say("tia", line) == no_history }
+      expect act("tia", ending)
+    }
+
+    for line in ["history", "history comb"] { expect say("tia", line) == just_the_comb }
   })
 }
 

@@ -16,7 +16,9 @@ TYPED = """\
 login cy sand and stone
 museum
 answer kite
+history
 answer comb
+history comb
 scores
 question
 no
@@ -27,7 +29,10 @@ EXPECTED = """\
 * Riddle 1: I have teeth, but I cannot eat. What am I?
 The museum holds 4 objects: comb, dog, kite, spoon.
 ! That wasn't in the museum when she asked, so it doesn't count. Type: museum
+No past riddles.
 Yes, comb. The gate swings open, and you enter the city. You have earned 1 passage.
+1 past riddle:
+  Riddle 1: I have teeth, but I cannot eat. What am I? Answer: comb.
 Solvers: cy 1
 Contributors: ann 1, bo 1
 You have 1 passage and 0 credit.

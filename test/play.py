@@ -20,6 +20,7 @@ PORT = int(os.environ["PORT"])
 rng = random.Random(1)
 facts = [[rng.choice([True, False]) for _ in range(TRAITS)] for _ in range(OBJECTS)]
 servers = []
+solved = {}  # each riddle's answer and its line in the history, by its number
 
 
 def start():
@@ -95,7 +96,19 @@ def solve_riddles(traveler):
         assert all(len(fitting(clues - {clue})) > 1 for clue in clues), riddle
         traveler.ask(f"answer thing {answer}", "Yes")
         heard.append(clues)
+        number = int(re.search(r"\d+", riddle)[0])
+        solved[number] = answer, f"  {riddle[2:-1]} Answer: thing {answer}.\n"
     return heard
+
+
+def check_history(reader, thing):
+    """Reads the history of one object, or all of it if `thing` is None."""
+    lines = [line for _, (answer, line) in sorted(solved.items())[::-1] if thing in (None, answer)]
+    noun = "past riddle" if len(lines) == 1 else "past riddles"
+    heading = f"{len(lines):,} {noun}:\n" if lines else "No past riddles.\n"
+    reader.ask("history" if thing is None else f"history thing {thing}", heading)
+    for line in lines[:10]:
+        assert next(reader.lines) == line, line
 
 
 def crowd(command):
@@ -128,6 +141,8 @@ try:
     travelers, after = crowd("login")
     assert len(set(before + after)) == 2 * TRAVELERS * ROUNDS, "a riddle was asked twice"
     assert f"{2 * ROUNDS} passages" in travelers[0].ask("scores", "You have")
+    for thing in [None, *range(OBJECTS)]:
+        check_history(travelers[0], thing)
 
     servers[-1].terminate()
     assert servers[-1].wait(20) == 0, "the server didn't stop cleanly"
