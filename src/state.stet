@@ -129,8 +129,28 @@ pub State is saved_state.Stored {
     kept_endings =
       tx.keeps_rule("a riddle that ends enters the history as it was asked", endings_are_recorded)
     proved require kept_endings
+
+    if not tx.skips_proof {
+      proved require if before.hides_open_riddles() { after.hides_open_riddles() }
+    }
   }
 }
+
+// The harm to rule out: the history gives away the answer to a riddle that's still open. That no
+// two riddles share a number is part of this, since one of them could end before the other.
+spec fn State.hides_open_riddles(self) -> Bool {
+  last = @archive.asked.size()
+  (every number: Int { @history.riddles.row(number) is none or number <= last })
+    and every name: PlayerName {
+      if @trial_of(name) is some(trial) {
+        trial.number <= last
+          and @history.riddles.row(trial.number) is none
+          and every other: PlayerName { other == name or @trial_of(other)?.number != trial.number }
+      }
+    }
+}
+
+pub proof fn a_new_game_hides_open_riddles() { claim State {}.hides_open_riddles() }
 
 fn is_properly_asked(before: State, after: State, riddle: Riddle) -> Bool {
   riddles.is_fair(after.museum, riddle)
