@@ -37,22 +37,62 @@ pub fn History.has(self, trial: Trial) -> Bool {
 
 // The reply to `history`. If an object is named, it keeps to the riddles with that answer.
 pub fn History.show(self, named: ObjectName?) -> Text {
+  claim if @count(named) == 0 {
+    result == "No past riddles."
+  } else {
+    result == @count(named).with_noun("past riddle") + ":" + as_listed(@highest(named))
+  }
+
   count = @count(named)
   if count == 0 { return "No past riddles." }
   var text = "{count.with_noun("past riddle")}:"
-  for (number, past) in @highest(named) {
+  shown = @highest(named)
+  spec heading = text.bytes
+  for at, (number, past) in shown {
+    invariant text == heading + as_listed(shown[..at])
+
     text.add("\n  Riddle {number}: {past.recital} Answer: {past.answer}.")
   }
 
   text
 }
 
+spec fn as_listed(shown: [(Int, PastRiddle)]) -> [u8] {
+  (number, past) = shown.last() else return []
+  as_listed(shown[..shown.size - 1])
+    + "\n  Riddle "
+    + signed_decimal(number)
+    + ": "
+    + past.recital.bytes
+    + " Answer: "
+    + past.answer.bytes
+    + "."
+}
+
 fn History.count(self, named: ObjectName?) -> Int {
+  claim (result == 0) == every number: Int { not @matches(number, named) }
+
   object = named else return @riddles.size()
   @riddles.count_by(it => it.answer, object)
 }
 
+// Whether a past riddle has this number, and the answer that was named, if one was.
+spec fn History.matches(self, number: Int, named: ObjectName?) -> Bool {
+  @riddles.row(number) is some(past) and (named is none or named == past.answer)
+}
+
 fn History.highest(self, named: ObjectName?) -> List<(Int, PastRiddle)> {
+  claim result.size <= 10
+  claim every (number, past) in result { @matches(number, named) and @riddles.row(number) == past }
+  claim every i in 1..result.size { result[i - 1].0 > result[i].0 }
+
+  // A riddle is left out only for ten with higher numbers.
+  claim every number: Int {
+    if @matches(number, named) and not result.any(it => it.0 == number) {
+      result.size == 10 and every it in result { it.0 > number }
+    }
+  }
+
   object = named else return @riddles.all().reversed().limit(riddles_shown).to_list()
   @riddles.all_with_key(it => it.answer, object).reversed().limit(riddles_shown).to_list()
 }
