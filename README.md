@@ -62,7 +62,8 @@ She has no more questions, so he goes to the gate:
 
 A new object waits in the storeroom, where it plays no part in riddles. It enters the museum when a
 fact about it, or a denial, is first confirmed, and then stays until it's removed. Contributors get
-their credit when a riddle ends. A player is asked at most 100 riddles in a calendar day, by UTC.
+their credit when a riddle ends, and from then on anyone can read it in the history. A player is asked
+at most 100 riddles in a calendar day, by UTC.
 
 A line that begins with `*` is news, and can come at any time. One that begins with `!` is a refusal.
 Everything but the line at the gate, open questions and skips is saved in the data folder. The
@@ -71,8 +72,9 @@ connection isn't encrypted, so don't use a password that matters. NOTES.md has t
 ## Limits
 - There's no moderator, and one person with two accounts is two witnesses. They can confirm anything,
   or dispute an object's facts and remove it. Each account also has its own 100 riddles a day.
-- The archive stays in memory, and grows with each riddle. A count for each player and day on which
-  they were asked one stays there too, and so do a connection's skips until it ends.
+- The archive and the history stay in memory, and grow with each riddle. A count for each player and
+  day on which they were asked one stays there too, and so do a connection's skips until it ends.
+- The history leaves out riddles that ended under a build that didn't have it.
 - She never gives up a search, which in a contrived museum can take very long. Those in line hear
   nothing meanwhile.
 - She doesn't understand English. She takes a fact as it's worded, and picks a reading of an unclear
@@ -93,6 +95,8 @@ panics. They begin once a line has been read as a command from a signed-in playe
 - It's counted for that traveler on that date, by UTC. No count falls, and no riddle takes one past 100.
 - An open riddle keeps its clues, text and answer, and never gets a guess back. It ends only with a
   passage, or with its traveler being turned away.
+- A riddle that ends enters the history with the number, text and answer that it was asked with. No
+  entry there is ever altered or lost.
 - Passages rise only by one, as a riddle ends. Nobody's passages or credit fall.
 - The museum's revision never falls, and rises whenever an object enters or leaves it, or a confirmed
   fact comes or goes. An object that enters is dated later than every earlier revision.
@@ -134,6 +138,14 @@ panics. They begin once a line has been read as a command from a signed-in playe
   otherwise accepted as `vouch` would be is only tested, and so is keeping a connection's open
   question and its skips.
 
+**Of the history:**
+- A riddle is never in it while it's open. That's proved of a new game and of every change after that,
+  but isn't checked at each save, or of data that an earlier build wrote.
+- The text that's made for `history` lists the ten past riddles with the highest numbers, or all if
+  there are fewer, highest first and as they were saved. With a name, it keeps to those with that
+  answer. It's "No past riddles." exactly when there are none. The count in its first line is only
+  tested, and so is getting from the command to that text.
+
 ## What's checked, but not proved
 - Before a riddle is saved, separate code reads its text as a traveler would. Nothing is saved unless
   that gives exactly its clues.
@@ -143,15 +155,17 @@ panics. They begin once a line has been read as a command from a signed-in playe
 - Against a plain model: that she finds a riddle whenever one is left, and which ones she prefers,
   with up to six objects. That her first search finds a first riddle, with up to 31. Every line of
   the notebook, with up to 130. Each day's 100 riddles, across restarts and jumps of the clock.
-  Which question comes first, and its article, with up to 130 objects.
+  Which question comes first, and its article, with up to 130 objects. Every line of the history,
+  with up to 79 riddles that end in any order.
 - With simulated crashes, bad disks and races: that a riddle isn't lost or repeated, that a passage
-  or a credit is kept and earned once, that a wrong guess stays used, and that no voice is lost.
+  or a credit is kept and earned once, that a wrong guess stays used, that no voice is lost, and that
+  a riddle is in the history exactly when it has ended.
 - By changing a secret: that replies, questions and news don't depend on a password's hash, or give
   away the answer to a riddle that's still open.
 - By examples: reading commands, that facts which players can type pass the check of a riddle's
   text, signing in, the order of the line, that a stumped sphinx wakes at a new revision, that she
-  stops trying harder when nobody waits, who gets credit, that being asked or skipping changes
-  nothing, and the limits.
+  stops trying harder when nobody waits, who gets credit, that being asked, skipping or reading the
+  history changes nothing, and the limits.
 
 test/play.py plays the built server with a crowd. slow/largest.sh does that in the largest museum,
 of 300,000 facts, where a riddle or the notebook takes about 0.1 s and the server about 120 MB. If no
@@ -159,6 +173,8 @@ two objects share a trait, it's about 0.3 s and 250 MB, or 750 MB when a crowd o
 A riddle with 10,000 contributors takes about 0.06 s to end, and holds about 0.9 MB until it does.
 slow/questions.py times a question in such museums, which is 0.2 to 0.4 s. Twenty at once take about
 2 s and 500 MB on four cores, and other players wait about 0.03 s at most.
+test/long_history.py reads a history of riddles with 296 clues, or by its arguments one of 19,000
+short riddles. Either takes under 1 ms.
 test/old_data.py opens a game that was saved before there was a storeroom.
 
 ## The code
@@ -167,7 +183,7 @@ test/old_data.py opens a game that was saved before there was a storeroom.
   **wording** reply to them.
 - **interview** keeps a connection's open question. **questions** chooses it from a **survey** of
   what the player knows, with the help of **counts**.
-- **state** is the saved game, made of **museum**, **facts**, **players**, **line**, **archive** and
-  **tally**.
+- **state** is the saved game, made of **museum**, **facts**, **players**, **line**, **archive**,
+  **history** and **tally**.
 - **sphinx** runs in the background. She searches a **catalog** with **compose**, and **riddles**
   decides whether the result is fair. **hearing** checks its text.
