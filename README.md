@@ -81,25 +81,28 @@ connection isn't encrypted, so don't use a password that matters. NOTES.md has t
   statement.
 
 ## What's proved
-The proofs take the store's word that it keeps rows as it's told, and say nothing of a call that
-panics. They begin once a line has been read as a command from a signed-in player.
+The proofs assume that what's saved stays saved, so they don't cover a damaged data folder. They say
+nothing of a call that panics. They begin once a line has been read as a command from a signed-in
+player, and stop before the reply is sent. What a connection remembers is only tested: the news that
+it has heard, its open question and its skips.
 
 **Of every change that's saved,** whichever code makes it. These are checked at each save too.
-- A riddle that's handed out is fair. In the museum at that moment, each clue is confirmed of the
-  answer, every other object is contradicted by a confirmed fact, and without any one clue some
-  other object wouldn't be. So however the unknown facts turn out, no other object fits. This holds
-  because each riddle that the search proposes is checked, and the check is proved to accept exactly
-  the fair ones. The search isn't proved.
+- A riddle is fair when it's asked. Each clue is confirmed of the answer, and confirmed facts rule out
+  every other object in the museum, however the unknown facts turn out. Without any one clue, they
+  wouldn't. An object in the storeroom may still fit. The search for riddles isn't proved, but each
+  one that it finds is checked, and the check is proved to accept exactly the fair ones.
 - Its set of clues wasn't in her archive, in any order or for any answer, and now is. No entry there
   is ever altered or lost. It goes to just one traveler, who starts with two guesses.
-- It's counted for that traveler on that date, by UTC. No count falls, and no riddle takes one past 100.
+- It counts toward that traveler's 100 for the day, by UTC. No count falls, and no riddle takes one
+  past 100.
 - An open riddle keeps its clues, text and answer, and never gets a guess back. It ends only with a
   passage, or with its traveler being turned away.
 - A riddle that ends enters the history with the number, text and answer that it was asked with. No
   entry there is ever altered or lost.
 - Passages rise only by one, as a riddle ends. Nobody's passages or credit fall.
-- The museum's revision never falls, and rises whenever an object enters or leaves it, or a confirmed
-  fact comes or goes. An object that enters is dated later than every earlier revision.
+- The museum's revision, a number by which she notices new material, never falls. It rises whenever
+  an object enters or leaves, or a confirmed fact comes or goes. An object that enters is never taken
+  to have been there for an earlier riddle.
 - An object is in the museum once a fact about it is confirmed, until it's removed with its facts.
 
 **Of commands and replies:**
@@ -110,22 +113,28 @@ panics. They begin once a line has been read as a command from a signed-in playe
 - When a riddle ends, each contributor who was noted as it was asked gets exactly one credit. Asking
   gives none, and no command gives any other, or changes who was noted. Finding the contributors is
   only tested.
-- A fact is confirmed exactly when two more players are for it than against it, or the reverse.
-- Vouching or retracting changes that player's voice on one fact that the line can be read as, and
-  no other voice. No other command changes another player's voice, except that removing an object
-  takes all of its facts. Which reading is meant is only tested.
+- A fact is confirmed exactly when at least two more players are for it than against it. So is its
+  denial, the other way round.
+- A `vouch` or `retract` that's accepted changes that player's voice on one fact that the line can be
+  read as, and no other voice. Which reading is meant, and that a proper `vouch` is accepted, are only
+  tested. No command changes another player's voice, except that `remove` takes all of an object's
+  facts.
 - A player can always retract what they vouched for, and nobody rewords a fact that another affirms.
-- An object can be removed exactly when none of its facts is confirmed, with the remover's voice or
-  without it, and it's the remover's own or is ten minutes old.
+- No command erases a fact that the other witnesses confirm, even if the player has disputed it.
+- An object can't be removed while it has a confirmed fact, or would have one without the remover's
+  voice. Any other can be, exactly when it's the remover's own or is ten minutes old. Getting from
+  `remove` to this rule is only tested.
 - An object enters the museum only with a confirmed fact. No command makes a fair riddle unfair
   unless it changes what's confirmed, so nothing in the storeroom does. That the search ignores the
   storeroom is only tested.
-- A fair, new riddle that she proposes is always asked if the first in line has had fewer than 100
-  that day, and it counts just once. After 100, `wait` is refused. Nothing else is for that reason.
+- A fair riddle that she finds goes to the first in line, and counts once, unless her archive says
+  that it was asked before or that traveler has had 100 that day. Its text must also pass the check
+  below. That the archive and that check never hold back a good riddle is only tested.
+- After a player's 100 riddles of the day, `wait` is refused. That limit refuses nothing else.
 - A riddle's text is one clause for each checked clue, affirmed or denied as the clue is. That text
   is the reply to `riddle`, and is in the news for a connection that hasn't heard it. The proof takes
-  a fact's own words and article as they were saved, and stops before the socket.
-- The pairs that are picked for the notebook's pages are those that no confirmed fact tells apart,
+  a fact's own words and article as they were saved.
+- The notebook picks exactly the pairs of objects in the museum that no confirmed fact tells apart,
   each once, 15 to a page. Printing them, and her question about each, is only tested.
 
 **Of her questions:**
@@ -135,8 +144,7 @@ panics. They begin once a line has been read as a command from a signed-in playe
   question comes first and its wording.
 - A yes or no that's accepted changes that player's voice on the question's fact and object, and no
   other voice. It's refused if the object has been removed since, whatever has been added. That it's
-  otherwise accepted as `vouch` would be is only tested, and so is keeping a connection's open
-  question and its skips.
+  otherwise accepted as `vouch` would be is only tested.
 
 **Of the history:**
 - A riddle is never in it while it's open. That's proved of a new game and of every change after that,
