@@ -428,6 +428,43 @@ test "travelers who arrive at once get different riddles" {
   })
 }
 
+// ## A place in line
+
+// Gets in line, and returns the reply without any news.
+fn get_in_line(connection: Str) -> Text { consult(connection, "wait").cut('\n').0 }
+
+fn in_line_at(number: Int) -> Text { "You are number {number} in line." }
+
+test "a traveler who reconnects keeps their place when the first connection drops" {
+  with_server(() => {
+    for name in ["cy", "di", "ed"] { join(name) }
+    for name in ["cy", "di"] { expect approach(name) == needs_material }
+    expect log_in("cy again", "cy").ends_with(needs_material)
+    close("cy")
+    wait(1s)
+    expect get_in_line("ed") == in_line_at(3)
+
+    stock_museum()
+    expect hear("cy again").starts_with("* Riddle 1:")
+  })
+}
+
+test "a place outlasts a quit, and ends with the player's last connection" {
+  with_server(() => {
+    for name in ["cy", "di", "ed"] { join(name) }
+    expect approach("cy") == needs_material
+    _ = log_in("cy again", "cy")
+    expect say("cy", "quit") == "Farewell."
+    expect get_in_line("di") == in_line_at(2)
+
+    close("cy again")
+    wait(1s)
+    expect get_in_line("ed") == in_line_at(2)
+    _ = log_in("cy later", "cy")
+    expect say("cy later", "leave") == "! You aren't in line."
+  })
+}
+
 // ## Answers
 
 const comb_is_right =
