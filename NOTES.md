@@ -26,6 +26,8 @@
 18. Her questions give away nothing about an open riddle.
 19. A past riddle reads exactly as it was asked, with the answer that it had then, even after a crash.
 20. Reading the history changes nothing in the game.
+21. However my connections come and go, I keep my place in line while one of them is signed in, until
+    my turn comes or I leave. I have no place once none is.
 
 ## Other rules
 - A fact is confirmed while two more players vouch for it than against it.
@@ -55,8 +57,9 @@
   not by a player whose own voice is all that keeps one of its facts from being confirmed.
 - When she has no riddle left, those in line are told once, and keep their places. She says so only
   after a complete search, however long that takes.
-- A place in line ends with the connection that took it. A riddle has no time limit, and waits for a
-  traveler who disconnects.
+- A restart empties the line. While the disk is failing, a place that has ended still counts in the
+  numbers that others hear, and a riddle may go to it as the disk recovers.
+- A riddle has no time limit, and waits for a traveler who disconnects.
 - A traveler may look at the museum while they have a riddle.
 - Naming something that wasn't in the museum when the riddle was asked, or that has since been
   removed, doesn't use up a guess. The answer is accepted even if it has been removed.

@@ -63,7 +63,8 @@ She has no more questions, so he goes to the gate:
 A new object waits in the storeroom, where it plays no part in riddles. It enters the museum when a
 fact about it, or a denial, is first confirmed, and then stays until it's removed. Contributors get
 their credit when a riddle ends, and from then on anyone can read it in the history. A player is asked
-at most 100 riddles in a calendar day, by UTC.
+at most 100 riddles in a calendar day, by UTC. They keep their place in line for as long as any of
+their connections is signed in.
 
 A line that begins with `*` is news, and can come at any time. One that begins with `!` is a refusal.
 Everything but the line at the gate, open questions and skips is saved in the data folder. The
@@ -164,7 +165,8 @@ it has heard, its open question and its skips.
   with up to six objects. That her first search finds a first riddle, with up to 31. Every line of
   the notebook, with up to 130. Each day's 100 riddles, across restarts and jumps of the clock.
   Which question comes first, and its article, with up to 130 objects. Every line of the history,
-  with up to 79 riddles that end in any order.
+  with up to 79 riddles that end in any order. Who has a place in line, as three travelers'
+  connections come and go.
 - With simulated crashes, bad disks and races: that a riddle isn't lost or repeated, that a passage
   or a credit is kept and earned once, that a wrong guess stays used, that no voice is lost, and that
   a riddle is in the history exactly when it has ended.
@@ -186,7 +188,8 @@ short riddles. Either takes under 1 ms.
 test/old_data.py opens a game that was saved before there was a storeroom.
 
 ## The code
-- **main**, **talk**, **sign_in**, **session** and **news** run the server and each connection.
+- **main**, **talk**, **sign_in**, **session** and **news** run the server and each connection, and
+  **visits** knows who is signed in.
 - **protocol**, **words** and **clues** read lines, and **commands**, **queries**, **notebook** and
   **wording** reply to them.
 - **interview** keeps a connection's open question. **questions** chooses it from a **survey** of

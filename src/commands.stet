@@ -1,12 +1,12 @@
 // The commands that write. Each edits a draft of the State, which is discarded if it's refused.
 import ./clues { Clue, Trait }
-import ./line { SessionId }
 import ./museum { Museum }
 import ./protocol { Readings, Statement }
 import ./questions { Question }
 import ./refusal { Refusal }
 import ./riddles { Riddle }
 import ./state { State }
+import ./visits { VisitId }
 import ./wording
 import ./words { ObjectName, PlayerName }
 
@@ -14,7 +14,7 @@ import ./words { ObjectName, PlayerName }
 pub fn run(
   edit state: State,
   player: PlayerName,
-  session: SessionId,
+  visit: VisitId,
   command: protocol.Command,
   now: Moment,
 ) -> Text {
@@ -193,11 +193,12 @@ pub fn run(
     }
     :wait => {
       state.player(player).check_may_wait(now)
-      state.line.join(player, session)
+      state.line.join(player, visit)
       if state.tally.is_at_limit(player, now) { fail Refusal.too_many_riddles }
       "You are number {state.line.size()} in line."
     }
     :leave => {
+      if not state.line.has(player, visit) { fail Refusal.not_waiting }
       state.line.leave(player)
       "You step out of the line."
     }
@@ -214,7 +215,7 @@ pub fn run(
 pub fn answer_question(
   edit state: State,
   player: PlayerName,
-  session: SessionId,
+  visit: VisitId,
   question: Question,
   holds: Bool,
   now: Moment,
@@ -228,7 +229,7 @@ pub fn answer_question(
 
   if question.is_withdrawn(state.museum) { fail Refusal.no_question }
   statement = Statement { object: question.object, said: question.said(holds) }
-  run(edit state, player, session, :vouch([statement]), now)
+  run(edit state, player, visit, :vouch([statement]), now)
 }
 
 fn answer(edit state: State, player: PlayerName, object: ObjectName, now: Moment) -> Text {

@@ -1,12 +1,12 @@
 // The travelers who are waiting at the gate. It isn't saved, since a restart disconnects them all.
 import server/store
 import ./refusal { Refusal }
+import ./visits { VisitId }
 import ./words { PlayerName }
 
-// Tells one of a player's connections from another.
-pub type SessionId = distinct u64
-
-data Place { ticket: Int, session: SessionId, is_stalled: Bool = false }
+// A place is cleared just after its visit ends, or once the disk allows. Until then it's no place
+// of the player's on a later visit.
+data Place { ticket: Int, visit: VisitId, is_stalled: Bool = false }
 data Order { ticket: store.Index<Int> }
 
 Order is store.Indexes<PlayerName, Place> {
@@ -27,9 +27,13 @@ fn Line.last_place(self) -> Place? {
   @places.all_by(it => it.ticket).reversed().limit(1).values().first()
 }
 
-pub fn Line.join(edit self, player: PlayerName, session: SessionId) {
-  if @places.has(player) { fail Refusal.already_waiting }
-  @places.insert(player, Place { ticket: (@last_place()?.ticket else 0) + 1, session })
+pub fn Line.has(self, player: PlayerName, visit: VisitId) -> Bool {
+  @places.get(player)?.visit == visit
+}
+
+pub fn Line.join(edit self, player: PlayerName, visit: VisitId) {
+  if @has(player, visit) { fail Refusal.already_waiting }
+  @places.put(player, Place { ticket: (@last_place()?.ticket else 0) + 1, visit })
 }
 
 pub fn Line.leave(edit self, player: PlayerName) {
@@ -37,13 +41,14 @@ pub fn Line.leave(edit self, player: PlayerName) {
   @places.remove(player)
 }
 
-// A place is given up only with the connection that took it.
-pub fn Line.end_session(edit self, player: PlayerName, session: SessionId) {
-  if @places.get(player)?.session == session { @places.remove(player) }
+pub fn Line.end_visit(edit self, player: PlayerName, visit: VisitId) {
+  if @has(player, visit) { @places.remove(player) }
 }
 
 // Whether the player has been told that the sphinx ran out of riddles while they waited.
-pub fn Line.is_stalled(self, player: PlayerName) -> Bool { @places.get(player)?.is_stalled == true }
+pub fn Line.is_stalled(self, player: PlayerName, visit: VisitId) -> Bool {
+  @has(player, visit) and @places.get(player)?.is_stalled == true
+}
 
 // Whether anyone has joined the line since the last `announce_stall`.
 pub fn Line.awaits_word(self) -> Bool { @last_place()?.is_stalled == false }
@@ -56,9 +61,9 @@ pub fn Line.announce_stall(edit self) {
 
 test "the line is in order of arrival" {
   var line = Line()
-  for player in ["cy", "ann", "bo"] { line.join(player, SessionId(0)) }
+  for player in ["cy", "ann", "bo"] { line.join(player, VisitId(0)) }
   line.leave("cy")
-  line.join("cy", SessionId(0))
+  line.join("cy", VisitId(0))
   for player in ["ann", "bo", "cy"] {
     expect line.first() == player
     line.leave(player)

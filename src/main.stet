@@ -14,6 +14,7 @@ import ./sign_in
 import ./sphinx
 import ./state { database }
 import ./talk
+import ./visits { Register, Visits }
 
 // The claims on `commands.run` say who earns what, and there's no way around them.
 claim never uses players.Player.guess except [commands.run]
@@ -48,7 +49,7 @@ fn main() {
   data: Path = options.data?.path() else "data"
   account.reserve_hash_memory()
   var recent_logins = account.MemoryLoginCache.new()
-  with account.LoginCache = edit recent_logins {
+  with account.LoginCache = edit recent_logins, Visits = Register() {
     with saved_state.Store = database.open_in(data, saved_state.Options {}) {
       database.upkeep().run(() => run_listener(options.listen))
     }

@@ -307,7 +307,7 @@ fn restart(names: [Text]) {
   }
 }
 
-test "a place in line lasts as long as the connection that took it" {
+test "a place in line is shared by a player's connections, and a restart ends it" {
   with_server(() => {
     join("ann")
     join("bo")
@@ -570,6 +570,17 @@ test "a player who's back before their place has been cleared isn't told that th
     expect log_in("cy again", "cy") == "Welcome, cy. To see what you can do, type: help"
     mend_the_disk()
     expect get_in_line("cy again") == in_line_at(2)
+  })
+}
+
+test "a shutdown doesn't wait for the disk to let a place be cleared" {
+  with_server(() => {
+    jam_the_line()
+    close("cy")
+    wait(5s)
+    since = checkpoint()
+    send_sigterm()
+    expect since.exit_codes() == [0] and checkpoint().at - since.at < 3_000
   })
 }
 

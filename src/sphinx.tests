@@ -1,6 +1,6 @@
 import system { FakeDisk }
 import server/saved_state
-import ./line { SessionId }
+import ./visits { VisitId }
 import ./worlds
 
 with Fs, Disk, FileInfo, FileControl = FakeDisk.new()
@@ -9,7 +9,7 @@ with Fs, Disk, FileInfo, FileControl = FakeDisk.new()
 fn open_the_gate() -> Frozen<State> {
   change((state, _) => {
     worlds.stock(edit state.museum, worlds.drawn(["yn", "yy", "nn"]))
-    state.line.join("ann", SessionId(0))
+    state.line.join("ann", VisitId(0))
   })
 
   database.state()
@@ -42,12 +42,12 @@ test "she doesn't try harder once nobody is waiting" {
 test "whoever comes and goes, she tries harder exactly while someone is in line" {
   with saved_state.Store = database.open_in("data", saved_state.Options {}) {
     snapshot = open_the_gate()
-    change((state, _) => state.line.join("bo", SessionId(0)))
+    change((state, _) => state.line.join("bo", VisitId(0)))
     var is_anyone_left = false
     for name in ["ann", "bo"] {
       match each(0..3) {
         0 => change((state, _) => state.line.leave(name))
-        1 => change((state, _) => state.line.end_session(name, SessionId(0)))
+        1 => change((state, _) => state.line.end_visit(name, VisitId(0)))
         else => is_anyone_left = true
       }
     }
