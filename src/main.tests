@@ -248,6 +248,22 @@ test "an object with no confirmed facts can be removed by its donor, and later b
   })
 }
 
+test "\"does not have any wings\" is a denial of wings" {
+  with_server(() => {
+    stock_museum()
+    expect say("ann", "vouch comb does not have any wings") == noted_once("comb has no wings")
+    expect say("bo", "vouch comb has no wings")
+      == "Noted. Confirmed: comb has no wings (2 for, 0 against)."
+    expect say("ann", "retract comb doesn't have any wings")
+      == "Retracted. Unconfirmed: comb has no wings (1 for, 0 against, needs 1 more)."
+
+    refusal = say("ann", "vouch comb does not have")
+    expect refusal.starts_with("! Say that")
+      and say("ann", "vouch comb does not have any") == refusal
+    expect say("ann", "vouch comb is any color") == noted_once("comb is any color")
+  })
+}
+
 // Ann and Bo both vouch for each statement.
 fn confirm(statements: [Str]) {
   for name in ["ann", "bo"] {
