@@ -264,6 +264,19 @@ test "\"does not have any wings\" is a denial of wings" {
   })
 }
 
+// An earlier build saved "does not have any wings" as this.
+test "a fact that was saved as \"has no any wings\" can be vouched for and retracted in those words" {
+  with_server(() => {
+    for name in ["ann", "bo"] { join(name) }
+    expect act("ann", "add comb") and act("ann", "vouch comb has no any wings")
+    restart(["ann", "bo"])
+    expect say("ann", "look comb").contains("Unconfirmed: comb has no any wings (1 for")
+    expect say("bo", "vouch comb has no any wings").starts_with("Noted. Confirmed:")
+    expect act("bo", "retract comb has no any wings")
+    expect say("ann", "retract comb has no any wings") == "Retracted."
+  })
+}
+
 // Ann and Bo both vouch for each statement.
 fn confirm(statements: [Str]) {
   for name in ["ann", "bo"] {
