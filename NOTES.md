@@ -28,6 +28,7 @@
 20. Reading the history changes nothing in the game.
 21. However my connections come and go, I keep my place in line while one of them is signed in, until
     my turn comes or I leave. I have no place once none is.
+22. I can retract anything that I've vouched for, in the words that `look` shows.
 
 ## Other rules
 - A fact is confirmed while two more players vouch for it than against it.
@@ -48,7 +49,10 @@
   later "has little water" counts for their "has a little water".
 - She reads only a fact's opening words, and these rules are about facts as they were worded. So "has
   fur and legs" is one clue, and a different one from "has legs and fur". "is never wet" is unrelated
-  to "is wet", and "doesn't have any wings" becomes "has no any wings".
+  to "is wet".
+- `vouch` and `retract` drop an "any" that comes straight after "does not have", "do not have",
+  "doesn't have" or "don't have", anywhere in a fact. They keep it in an object's name, and in a fact
+  that the object already has, if that's typed as `look` shows it. "has no any wings" keeps it too.
 - Objects and facts are up to 40 ASCII letters, digits, spaces, hyphens and apostrophes. Case, and
   an article before an object's name, are ignored. If a statement could be about two objects, as in
   "tin can has a lid", it's about the one with the longer name. A retraction considers only what

@@ -167,6 +167,8 @@ it has heard, its open question and its skips.
   Which question comes first, and its article, with up to 130 objects. Every line of the history,
   with up to 79 riddles that end in any order. Who has a place in line, as three travelers'
   connections come and go.
+- With lines made of the words that she reads specially: that "does not have any" means "does not
+  have", and that a fact can be retracted in the words that `look` shows.
 - With simulated crashes, bad disks and races: that a riddle isn't lost or repeated, that a passage
   or a credit is kept and earned once, that a wrong guess stays used, that no voice is lost, and that
   a riddle is in the history exactly when it has ended.

@@ -254,6 +254,8 @@ fn dismissal(riddle: Riddle) -> Text { "The answer was {riddle.answer}. She turn
 
 // The reading with the longest name that's in the museum or the storeroom.
 fn intended(museum: Museum, readings: Readings) -> Statement {
-  readings.last_where(reading => museum.objects.has(reading.object))
-    else fail Refusal.no_such_object
+  readings.last_where(it => {
+    museum.objects.has(it.object)
+      and (not it.only_if_saved or museum.facts.has((it.object, it.said.clue.about)))
+  }) else fail Refusal.no_such_object
 }

@@ -32,7 +32,11 @@ pub type Command =
   | answer(ObjectName)
   | give_up
 
-pub data Statement { object: ObjectName, said: WordedClue }
+pub data Statement {
+  object: ObjectName,
+  said: WordedClue,
+  only_if_saved: Bool = false,  // whether it can only mean a fact that the object already has
+}
 
 // "tin can has a lid" might be about a tin or a tin can, so only the museum can say what it means.
 // These are the possibilities, from the shortest name to the longest.
@@ -100,10 +104,30 @@ fn parse_statement(typed: [Text]) -> Readings {
   var readings = List<Statement>()
   for at in 1..typed.size {
     object = words.object_name(typed[..at]) else continue
-    said = clues.parse(typed[at..]) else continue
-    readings.push(Statement { object, said })
+    fact = without_idle_any(typed, at)
+    if clues.parse(fact) is some(said) { readings.push(Statement { object, said }) }
+
+    // A saved fact may have such an "any" in it, and still goes by the words that `look` shows.
+    if fact != typed[at..]
+        and clues.parse(typed[at..]) is some(said)
+        and said.in_third_person() == typed[at..].join(" ") {
+      readings.push(Statement { object, said, only_if_saved: true })
+    }
   }
 
   if readings.is_empty() { fail Refusal.bad_statement }
   readings
+}
+
+// The words from `start` on, except for the "any" of a denial such as "does not have any".
+fn without_idle_any(typed: [Text], start: Size) -> List<Text> {
+  var kept = List<Text>()
+  for at in start..typed.size {
+    match typed[..=at] {
+      [.., "does" | "do", "not", "have", "any"] | [.., "doesn't" | "don't", "have", "any"] => {}
+      else => kept.push(typed[at])
+    }
+  }
+
+  kept
 }
