@@ -277,6 +277,24 @@ test "a fact that was saved as \"has no any wings\" can be vouched for and retra
   })
 }
 
+test "a curly apostrophe is read as a plain one, except in a password" {
+  with_server(() => {
+    expect arrive("ann", "join ann sand’s and stone").starts_with("Welcome, ann.")
+    expect act("ann", "add dog")
+    expect say("ann", "vouch dog can’t fly") == noted_once("dog cannot fly")
+    expect say("ann", "add cat’s eye")
+      == "Added cat's eye to the storeroom. It enters the museum when a fact about it is confirmed."
+    expect say("ann", "vouch cat’s eye doesn’t have any legs")
+      == noted_once("cat's eye has no legs")
+    expect act("ann", "look cat's eye")
+      and say("ann", "look cat’s eye") == say("ann", "look cat's eye")
+    expect say("ann", "add café").starts_with("! Name an object")
+
+    expect arrive("plain", "login ann sand's and stone") == "! That name and password don't match."
+    expect arrive("curly", "login ann sand’s and stone").starts_with("Welcome, ann.")
+  })
+}
+
 // Ann and Bo both vouch for each statement.
 fn confirm(statements: [Str]) {
   for name in ["ann", "bo"] {
