@@ -57,6 +57,8 @@
   an article before an object's name, are ignored. If a statement could be about two objects, as in
   "tin can has a lid", it's about the one with the longer name. A retraction considers only what
   its player has vouched for.
+- After sign-in, ’ is read as a plain apostrophe. It's one of a name's or a fact's 40 characters, but
+  three of a line's 256 bytes. A password is taken exactly as typed.
 - An object with no confirmed facts may be removed by its donor, or after ten minutes by anyone, but
   not by a player whose own voice is all that keeps one of its facts from being confirmed.
 - When she has no riddle left, those in line are told once, and keep their places. She says so only

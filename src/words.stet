@@ -16,9 +16,11 @@ fn is_phrase(text: Str) -> Bool {
 
 const sentence_ends = ascii_set(".?!")
 
-// Splits a line into lower-case words, without the mark that ends a sentence.
+// Splits a line into lower-case words, without the mark that ends a sentence. A phone's curly
+// apostrophe becomes a plain one.
 pub fn split(line: Str) -> List<Text> {
-  line.trim().trim_chars(sentence_ends).lower_ascii().words().map(word => copy word)
+  plain = line.replace("’", "'")
+  plain.trim().trim_chars(sentence_ends).lower_ascii().words().map(word => copy word)
 }
 
 pub fn is_article(word: Str) -> Bool { word is "a" | "an" | "the" }
