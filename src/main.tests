@@ -1487,6 +1487,48 @@ test "however riddles end and the clock moves, each player has exactly 100 for e
   })
 }
 
+// ## A clock that's set back
+
+const turned_away = "! She turned you away. You may get in line again 30 seconds after that."
+const too_new = "! Only its donor may remove an object in its first ten minutes."
+
+fn set_clock(to: Moment) { move_clock(to - server_time()) }
+
+test "a clock that's set back doesn't stretch the 30 seconds, or bring them back for a solver" {
+  with_server(() => {
+    stock_museum()
+    _ = approach("tia")
+    noon = server_time()
+    expect act("tia", "give up")
+    set_clock(noon - 10s)
+    expect say("tia", "wait") == turned_away
+
+    set_clock(noon - 2m)
+    (place, riddle) = say("tia", "wait").cut('\n')
+    expect place == in_line_at(1) and riddle is some(told) and told.starts_with("* Riddle 2:")
+    expect say("tia", "answer {sample_answer(riddle else "")}").starts_with("Yes")
+
+    set_clock(noon + each(10s, -1h))
+    expect get_in_line("tia") == in_line_at(1)
+  })
+}
+
+test "a clock that's set back doesn't stretch an object's first ten minutes" {
+  with_server(() => {
+    for name in ["ann", "bo"] { join(name) }
+    noon = server_time()
+    expect act("ann", "add comb")
+    for offset in [9m, -9m] {
+      set_clock(noon + offset)
+      expect say("bo", "remove comb") == too_new
+    }
+
+    set_clock(noon - each(11m, 24h * 365))
+    if each(false, true) { restart(["bo"]) }
+    expect say("bo", "remove comb") == "Removed comb."
+  })
+}
+
 // ## Failures
 
 // These run many times, each with a different fault inside `simulate`: a crash, a power loss, a
