@@ -1449,7 +1449,6 @@ test "however riddles end and the clock moves, each player has exactly 100 for e
   set_time_limit(120s)
   with_server(() => {
     var rng = random.new(seed), asked = Map<(Text, time.Date), Int>()
-    var kept_out_until = Map<Text, Moment>()
     travelers: List<Text> = ["tia", "cy"]
     stock_many_riddles()
     join("cy")
@@ -1459,13 +1458,10 @@ test "however riddles end and the clock moves, each player has exactly 100 for e
     for _ in 0..30 {
       name = travelers[if rng.chance(0.8) { 0 } else { 1 }]
       edit count = asked.get_or_insert((name, time.date(server_time())), 0)
-      is_kept_out = kept_out_until.get(name) is some(end) and server_time() < end
-      has_riddle = count < 100 and not is_kept_out
+      has_riddle = count < 100
       if has_riddle {
         expect approach(name).starts_with("* Riddle")
         count += 1
-      } else if is_kept_out {
-        expect say(name, "wait").starts_with("! She turned you away.")
       } else {
         expect say(name, "wait") == come_back_tomorrow
       }
@@ -1473,9 +1469,7 @@ test "however riddles end and the clock moves, each player has exactly 100 for e
       if rng.chance(0.2) { move_clock(12h * rng.between(-2, 2)) }
       if rng.chance(0.05) { restart(travelers) }
       if has_riddle {
-        ending = rng.below(3)
-        if ending != 0 { kept_out_until[name] = server_time() + 30s }
-        match ending {
+        match rng.below(3) {
           0 => expect act(name, "answer ball")
           1 => expect act(name, "answer thing 0") and act(name, "answer thing 1")
           else => expect act(name, "give up")
@@ -1526,6 +1520,36 @@ test "a clock that's set back doesn't stretch an object's first ten minutes" {
     set_clock(noon - each(11m, 24h * 365))
     if each(false, true) { restart(["bo"]) }
     expect say("bo", "remove comb") == "Removed comb."
+  })
+}
+
+test "however the clock moves, only a traveler who has just been turned away is kept out" (
+  seed: u64,
+) {
+  set_time_limit(120s)
+  with_server(() => {
+    var rng = random.new(seed), turned_away_at: Moment? = none
+    stock_many_riddles()
+    noon = server_time()
+    for _ in 0..30 {
+      // Steps of 7 s keep clear of the delay's ends, since each command takes a moment.
+      now = noon + 7s * rng.between(-6, 6) + if rng.chance(0.2) { 24h * 365 } else { 0s }
+      if rng.chance(0.05) { restart(["tia"]) }
+      set_clock(now)
+      if turned_away_at is some(then) and then - 30s < now < then + 30s {
+        expect say("tia", "wait") == turned_away
+        continue
+      }
+
+      expect approach("tia").starts_with("* Riddle")
+      ending = rng.below(3)
+      turned_away_at = if ending == 0 { none } else { some(now) }
+      match ending {
+        0 => expect act("tia", "answer ball")
+        1 => expect act("tia", "answer thing 0") and act("tia", "answer thing 1")
+        else => expect act("tia", "give up")
+      }
+    }
   })
 }
 

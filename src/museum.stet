@@ -168,7 +168,7 @@ pub fn Museum.remove(edit self, name: ObjectName, player: PlayerName, now: Momen
   }
 
   // It goes exactly when no fact about it is confirmed, with this player's voice or without, and
-  // it's theirs or is ten minutes old.
+  // it's theirs or the clock is ten minutes or more from when it was added, either way.
   spec is_blank = every about: Trait {
     if old @facts.row((name, about)) is some(fact) {
       fact.confirmed() is none and not fact.stands_without(player)
@@ -178,7 +178,7 @@ pub fn Museum.remove(edit self, name: ObjectName, player: PlayerName, now: Momen
   claim succeeds
     == (is_blank
       and old @objects.row(name) is some(given)
-      and (given.donor == player or now >= given.added_at + 10m))
+      and (given.donor == player or now - given.added_at >= 10m or given.added_at - now >= 10m))
 
   exhibit = @objects.get(name) else fail Refusal.no_such_object
   label = @facts_about(name)

@@ -45,6 +45,10 @@ pub fn Player.secret_hash(self) -> Text { @password_hash }
 pub fn Player.open_trial(self) -> Trial { @trial else fail Refusal.no_riddle }
 
 pub fn Player.check_may_wait(self, now: Moment) {
+  // The delay holds just while the clock is less than 30 s from when it began, either way.
+  spec is_kept_out = @turned_away_at is some(since) and now - since < 30s and since - now < 30s
+  claim succeeds == (@trial is none and not is_kept_out)
+
   if @trial is not none { fail Refusal.riddle_unanswered }
   if @turned_away_at is some(then) and now < then + time_turned_away { fail Refusal.turned_away }
 }
@@ -131,4 +135,14 @@ pub fn keeps_open_riddle(before: Player?, after: Player?, time: Moment) -> Bool 
   } else {
     now.passages > was.passages or now.turned_away_at == time
   }
+}
+
+// The harm to rule out: a solver is kept out of line. A passage ends any delay, and one only begins
+// as a riddle ends without a passage.
+pub spec fn spares_solvers(before: Player?, after: Player?) -> Bool {
+  now = after else return true
+  since = now.turned_away_at else return true
+  was = before else return false
+  now.passages == was.passages
+    and (was.turned_away_at == since or (was.trial is not none and now.trial is none))
 }

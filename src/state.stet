@@ -134,6 +134,9 @@ pub State is saved_state.Stored {
 
     if not tx.skips_proof {
       proved require if before.hides_open_riddles() { after.hides_open_riddles() }
+      proved require every name: PlayerName {
+        players.spares_solvers(before.players.row(name), after.players.row(name))
+      }
     }
   }
 }
