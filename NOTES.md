@@ -29,6 +29,7 @@
 21. However my connections come and go, I keep my place in line while one of them is signed in, until
     my turn comes or I leave. I have no place once none is.
 22. I can retract anything that I've vouched for, in the words that `look` shows.
+23. However the clock moves, a solver is never refused for having been turned away.
 
 ## Other rules
 - A fact is confirmed while two more players vouch for it than against it.
@@ -70,7 +71,8 @@
 - Naming something that wasn't in the museum when the riddle was asked, or that has since been
   removed, doesn't use up a guess. The answer is accepted even if it has been removed.
 - Two wrong guesses, or giving up, spends the riddle and keeps the traveler out of line for 30 s. A
-  solver may get in line again at once.
+  solver may get in line again at once. So may anyone with a passage who was last turned away by a
+  build that didn't save which of the two came last.
 - A riddle counts on the day when it's asked, however it ends. Those asked before there was a daily
   limit don't count. Any other refusal of `wait` comes before the one for that limit.
 - If the clock is set back to a day whose riddles a traveler in line has used up, they lose their

@@ -73,6 +73,9 @@ connection isn't encrypted, so don't use a password that matters. NOTES.md has t
 ## Limits
 - There's no moderator, and one person with two accounts is two witnesses. They can confirm anything,
   or dispute an object's facts and remove it. Each account also has its own 100 riddles a day.
+- She can't know the true time. The 30 seconds out of line, and an object's first ten minutes, each
+  hold only while the clock reads less than that long from when they began, before or after. Being
+  turned away no longer counts once the traveler has been asked another riddle.
 - The archive and the history stay in memory, and grow with each riddle. A count for each player and
   day on which they were asked one stays there too, and so do a connection's skips until it ends.
 - The history leaves out riddles that ended under a build that didn't have it.
@@ -123,8 +126,12 @@ it has heard, its open question and its skips.
 - A player can always retract what they vouched for, and nobody rewords a fact that another affirms.
 - No command erases a fact that the other witnesses confirm, even if the player has disputed it.
 - An object can't be removed while it has a confirmed fact, or would have one without the remover's
-  voice. Any other can be, exactly when it's the remover's own or is ten minutes old. Getting from
-  `remove` to this rule is only tested.
+  voice. Any other can be, exactly when it's the remover's own, or the clock reads at least ten minutes
+  from when it was added. Getting from `remove` to this rule is only tested.
+- `wait` is refused for having been turned away only if the traveler's last riddle ended without a
+  passage, and only while the clock reads less than 30 s from then. Within that time it's always
+  refused. So a solver is never kept out. Reading the clock, and what an earlier build saved of being
+  turned away, are only tested.
 - An object enters the museum only with a confirmed fact. No command makes a fair riddle unfair
   unless it changes what's confirmed, so nothing in the storeroom does. That the search ignores the
   storeroom is only tested.

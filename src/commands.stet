@@ -160,6 +160,20 @@ pub fn run(
       or (name == player and command is :answer(_) | :give_up)
   }
 
+  // A traveler whose riddle ends without a passage is turned away at that moment.
+  claim if (old state).trial_of(player) is not none
+      and state.trial_of(player) is none
+      and state.passages_of(player) == (old state).passages_of(player) {
+    state.players.row(player)?.turned_away_at == now
+  }
+
+  // That keeps them out of line while the clock is within 30 s of it, and at no other time.
+  spec is_kept_out = command is :wait
+    and (old state).players.row(player)?.turned_away_at is some(since)
+    and now - since < 30s
+    and since - now < 30s
+  claim if is_kept_out { fails } else { never fails Refusal.turned_away }
+
   // Credit is given once, as a riddle ends, to those who were noted when it was asked.
   claim state.settles_credit(old state, player)
 

@@ -1497,7 +1497,7 @@ test "a clock that's set back doesn't stretch the 30 seconds, or bring them back
     set_clock(noon - 10s)
     expect say("tia", "wait") == turned_away
 
-    set_clock(noon - 2m)
+    set_clock(noon - each(45s, 2m))
     (place, riddle) = say("tia", "wait").cut('\n')
     expect place == in_line_at(1) and riddle is some(told) and told.starts_with("* Riddle 2:")
     expect say("tia", "answer {sample_answer(riddle else "")}").starts_with("Yes")

@@ -189,7 +189,7 @@ pub fn Museum.remove(edit self, name: ObjectName, player: PlayerName, now: Momen
     fail Refusal.others_agree
   }
 
-  if player != exhibit.donor and now < exhibit.added_at + time_to_describe {
+  if player != exhibit.donor and (now - exhibit.added_at).abs() < time_to_describe {
     fail Refusal.object_too_new
   }
 

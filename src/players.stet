@@ -31,11 +31,37 @@ pub type Player {
   pub readonly trial: Trial? = none,
   pub readonly passages: Size = 0,
   pub readonly credit: Size = 0,  // the number of finished riddles that they contributed to
-  turned_away_at: Moment? = none,
-}
+  pub readonly turned_away_at: Moment? = none,  // if that's how their last riddle ended
+} where trial is none or turned_away_at is none
   claim every method except [guess] { @passages == old @passages }
 
-pub Player is store.Row
+pub Player is store.Row {
+  version = 2
+
+  // It wasn't saved whether a passage came before or after being turned away, so anyone who has one
+  // counts as a solver.
+  fn upgrade(take old: PlayerV1) -> Player {
+    may_be_solver = old.trial is not none or old.passages > 0
+    Player {
+      password_hash: old.password_hash,
+      trial: old.trial,
+      passages: old.passages,
+      credit: old.credit,
+      turned_away_at: if may_be_solver { none } else { old.turned_away_at },
+    }
+  }
+}
+
+// A Player as earlier builds saved it, where `turned_away_at` outlasted later riddles.
+type PlayerV1 {
+  password_hash: Text,
+  trial: Trial? = none,
+  passages: Size = 0,
+  credit: Size = 0,
+  turned_away_at: Moment? = none,
+}
+
+pub PlayerV1 is store.Row
 
 pub fn Player.new(password_hash: Str) -> Player { Player { password_hash } }
 
@@ -48,14 +74,18 @@ pub fn Player.check_may_wait(self, now: Moment) {
   // The delay holds just while the clock is less than 30 s from when it began, either way.
   spec is_kept_out = @turned_away_at is some(since) and now - since < 30s and since - now < 30s
   claim succeeds == (@trial is none and not is_kept_out)
+  claim if not is_kept_out { never fails Refusal.turned_away }
 
   if @trial is not none { fail Refusal.riddle_unanswered }
-  if @turned_away_at is some(then) and now < then + time_turned_away { fail Refusal.turned_away }
+  if @turned_away_at is some(then) and (now - then).abs() < time_turned_away {
+    fail Refusal.turned_away
+  }
 }
 
 pub fn Player.begin_trial(edit self, trial: Trial) {
   require @trial is none
 
+  @turned_away_at = none
   @trial = trial
 }
 
@@ -126,14 +156,14 @@ pub fn earns_passage_by_riddle(before: Player?, after: Player?) -> Bool {
 }
 
 // An open riddle can only lose a guess, or end with a passage or with being turned away.
-pub fn keeps_open_riddle(before: Player?, after: Player?, time: Moment) -> Bool {
+pub fn keeps_open_riddle(before: Player?, after: Player?) -> Bool {
   was = before else return true
   open = was.trial else return true
   now = after else return false
   if now.trial is some(kept) {
     kept == open or kept == Trial { ..open, is_last_guess: true }
   } else {
-    now.passages > was.passages or now.turned_away_at == time
+    now.passages > was.passages or now.turned_away_at is not none
   }
 }
 

@@ -28,8 +28,8 @@ test "a passage takes a riddle that ends, and one riddle earns just one" {
 
 test "a guess can be used up, but not given back" {
   last_guess = traveler(Trial { ..first_trial(), is_last_guess: true })
-  expect keeps_open_riddle(traveler(first_trial()), last_guess, now)
-  expect not keeps_open_riddle(last_guess, traveler(first_trial()), now)
+  expect keeps_open_riddle(traveler(first_trial()), last_guess)
+  expect not keeps_open_riddle(last_guess, traveler(first_trial()))
 }
 
 test "nothing else about an open riddle can change" {
@@ -40,13 +40,20 @@ test "nothing else about an open riddle can change" {
     Trial { ..first_trial(), museum_revision: 5 },
   )
   now_held = traveler(Trial { ..altered, is_last_guess: each(false, true) })
-  expect not keeps_open_riddle(traveler(first_trial()), now_held, now)
+  expect not keeps_open_riddle(traveler(first_trial()), now_held)
 }
 
-test "a riddle ends only with a passage, or with being turned away at that moment" {
-  asked = traveler(first_trial(), turned_away_at: now - 1m)
-  expect keeps_open_riddle(asked, traveler(none, passages: 1, turned_away_at: now - 1m), now)
-  expect keeps_open_riddle(asked, traveler(none, turned_away_at: now), now)
-  expect not keeps_open_riddle(asked, traveler(none, turned_away_at: now - 1m), now)
-  expect not keeps_open_riddle(asked, none, now)
+test "a riddle ends only with a passage, or with being turned away" {
+  asked = traveler(first_trial())
+  expect keeps_open_riddle(asked, traveler(none, passages: 1))
+  expect keeps_open_riddle(asked, traveler(none, turned_away_at: now))
+  expect not keeps_open_riddle(asked, traveler(none))
+  expect not keeps_open_riddle(asked, none)
+}
+
+test "of an earlier build's players, only one who can't be a solver stays turned away" {
+  (trial, passages) = (each(none, some(first_trial())), each(Size(0), 1))
+  saved = PlayerV1 { password_hash: "hash", trial, passages, credit: 3, turned_away_at: now }
+  turned_away_at: Moment? = if trial is none and passages == 0 { now } else { none }
+  expect Player.upgrade(saved) == Player { ..traveler(trial, passages, turned_away_at), credit: 3 }
 }

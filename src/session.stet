@@ -48,8 +48,7 @@ pub fn run(edit connection: listener.Connection, player: PlayerName) {
 
     reply = match protocol.parse(typed) {
       :query(query) => run_query(player, query)
-      :command(command) =>
-        change((state, now) => commands.run(edit state, player, session.visit, command, now))
+      :command(command) => run_command(session, command)
       :question(named) => interview.begin(named)
       :yes_or_no(holds) => interview.answer(session.visit, holds)
       :skip => interview.skip()
@@ -78,6 +77,13 @@ fn send_news(edit connection: listener.Connection, session: Session, edit seen: 
   text = news.report(state, session.player, session.visit, seen)
   seen = news.latest(state, session.player, session.visit)
   connection.send(text)
+}
+
+// Delays go by the clock itself, since a change's own time stands still if the clock is set back by
+// up to a minute.
+fn run_command(session: Session, command: protocol.Command) -> Text {
+  now = Clock.now()
+  change((state, _) => commands.run(edit state, session.player, session.visit, command, now))
 }
 
 // The notebook of a large museum takes a while, so other players are served meanwhile.

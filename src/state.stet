@@ -91,7 +91,7 @@ pub State is saved_state.Stored {
 
     riddles_stay_open = after.players.all_changes(
       before.players,
-      (_, was, now) => players.keeps_open_riddle(was, now, tx.now),
+      (_, was, now) => players.keeps_open_riddle(was, now),
     )
     kept_open =
       tx.keeps_rule("an open riddle stays as it was asked until it ends", riddles_stay_open)
