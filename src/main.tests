@@ -765,6 +765,18 @@ test "new objects are listed apart from the museum, and left out of the notebook
   })
 }
 
+test "add says whether a name is taken in the storeroom or in the museum" {
+  with_server(() => {
+    for name in ["ann", "bo"] { join(name) }
+    expect act("ann", "add spoon")
+    expect say("bo", "add The Spoon") == "! That's already in the storeroom."
+    confirm(["spoon cannot eat"])
+    expect say("bo", "add spoon") == "! The museum already has that."
+    for name in ["ann", "bo"] { expect act(name, "retract spoon cannot eat") }
+    expect say("bo", "add spoon") == "! The museum already has that."
+  })
+}
+
 test "each page of the notebook ends with the storeroom" {
   with_server(() => {
     for name in ["ann", "bo"] { join(name) }
