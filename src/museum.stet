@@ -116,6 +116,12 @@ pub fn Museum.add(edit self, name: ObjectName, donor: PlayerName, now: Moment) {
   // No riddle counts it as a choice.
   claim if succeeds { @objects.row(name) is not none and not @is_on_show(name) }
 
+  // A taken name is refused with where its object really is, and no other name is called taken.
+  spec is_shown = (old self).is_on_show(name)
+  spec is_stored = old @objects.row(name) is not none and not is_shown
+  claim if is_shown { fails Refusal.object_exists } else { never fails Refusal.object_exists }
+  claim if is_stored { fails Refusal.object_stored } else { never fails Refusal.object_stored }
+
   if @objects.has(name) { fail Refusal.object_exists }
   if @objects.size() >= max_objects { fail Refusal.museum_full }
   donated = @objects.all().values().count(exhibit => exhibit.donor == donor)

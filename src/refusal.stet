@@ -10,6 +10,7 @@ pub table Refusal    | message: Str {
   unknown_command    | "She doesn't follow you. Type: help"
   bad_object         | "Name an object in up to 40 letters, digits, spaces, hyphens or apostrophes."
   object_exists      | "The museum already has that."
+  object_stored      | "That's already in the storeroom."
   museum_full        | "The museum is full."
   too_many_donations | "You've given as many objects as one player may."
   bad_statement      | "Say that an object has, can or is something, as in: vouch comb cannot eat"
