@@ -43,7 +43,8 @@
 - A museum of fewer than two objects has no riddles.
 - `museum`, even of an empty museum, and each page of `notebook` end with a line that lists the
   storeroom, unless that's empty. Riddles and the notebook's pairs take no account of the storeroom.
-  `look`, `vouch`, `retract`, `remove`, taken names and the limits treat both places alike.
+  `look`, `vouch`, `retract`, `remove` and the limits treat both places alike. `add` refuses a name
+  that's in either, and says which.
 - A player has one voice on each fact. Vouching for its opposite replaces that voice.
 - "has a tail" and "has tail" are one fact, but "is an orange" and "is orange" are two. She knows no
   synonyms or plurals. A fact's article is set by whoever affirms it while nobody else does, so a

@@ -107,7 +107,7 @@ test "players share one museum" {
     join("bo")
     expect say("ann", "museum").starts_with("The museum is empty.")
     expect say("ann", "add A Tin  Can").starts_with("Added tin can to the storeroom.")
-    expect say("bo", "add tin can") == "! The museum already has that."
+    expect say("bo", "add tin can") == "! That's already in the storeroom."
     expect say("bo", "add comb")
       == "Added comb to the storeroom. It enters the museum when a fact about it is confirmed."
     confirm(["comb has teeth", "tin can has a lid"])
@@ -760,7 +760,7 @@ test "new objects are listed apart from the museum, and left out of the notebook
       == "The museum holds 3 objects: comb, dog, spoon." + storeroom("kite, rope")
     expect say("bo", "notebook")
       == "Her notebook is empty: there are no objects that she confuses." + storeroom("kite, rope")
-    expect say("bo", "add kite") == "! The museum already has that."
+    expect say("bo", "add kite") == "! That's already in the storeroom."
     expect approach("tia") == "* Riddle 1: {comb_riddle}"
   })
 }

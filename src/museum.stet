@@ -122,7 +122,8 @@ pub fn Museum.add(edit self, name: ObjectName, donor: PlayerName, now: Moment) {
   claim if is_shown { fails Refusal.object_exists } else { never fails Refusal.object_exists }
   claim if is_stored { fails Refusal.object_stored } else { never fails Refusal.object_stored }
 
-  if @objects.has(name) { fail Refusal.object_exists }
+  if @shows(name) { fail Refusal.object_exists }
+  if @objects.has(name) { fail Refusal.object_stored }
   if @objects.size() >= max_objects { fail Refusal.museum_full }
   donated = @objects.all().values().count(exhibit => exhibit.donor == donor)
   if donated >= max_objects_per_donor { fail Refusal.too_many_donations }
