@@ -73,6 +73,9 @@ connection isn't encrypted, so don't use a password that matters. NOTES.md has t
 ## Limits
 - There's no moderator, and one person with two accounts is two witnesses. They can confirm anything,
   or dispute an object's facts and remove it. Each account also has its own 100 riddles a day.
+- One account can unsettle a fact that has only two witnesses, and so stop riddles until a third
+  speaks. After ten minutes, anyone can remove an object whose facts still await a second witness.
+- Wrong passwords from a player's address can delay their login. Accounts are never removed.
 - She can't know the true time. The 30 seconds out of line, and an object's first ten minutes, each
   hold only while the clock reads less than that long from when they began, before or after. Being
   turned away no longer counts once the traveler has been asked another riddle.
