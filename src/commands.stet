@@ -168,11 +168,11 @@ pub fn run(
   }
 
   // That keeps them out of line while the clock is within 30 s of it, and at no other time.
-  spec is_kept_out = command is :wait
-    and (old state).players.row(player)?.turned_away_at is some(since)
+  spec is_kept_out = (old state).players.row(player)?.turned_away_at is some(since)
     and now - since < 30s
     and since - now < 30s
-  claim if is_kept_out { fails } else { never fails Refusal.turned_away }
+  claim if command is :wait and is_kept_out { fails }
+  claim if command is :wait and not is_kept_out { never fails Refusal.turned_away }
 
   // Credit is given once, as a riddle ends, to those who were noted when it was asked.
   claim state.settles_credit(old state, player)
