@@ -126,15 +126,16 @@ it has heard, its open question and its skips.
   read as, and no other voice. Which reading is meant, and that a proper `vouch` is accepted, are only
   tested. No command changes another player's voice, except that `remove` takes all of an object's
   facts.
-- A player can always retract what they vouched for, and nobody rewords a fact that another affirms.
+- A player can always retract what they vouched for, by a line that can be read as that fact. Nobody
+  rewords a fact that another affirms.
 - No command erases a fact that the other witnesses confirm, even if the player has disputed it.
 - An object can't be removed while it has a confirmed fact, or would have one without the remover's
   voice. Any other can be, exactly when it's the remover's own, or the clock reads at least ten minutes
   from when it was added. Getting from `remove` to this rule is only tested.
 - `wait` is refused for having been turned away only if the traveler's last riddle ended without a
-  passage, and only while the clock reads less than 30 s from then. Within that time it's always
-  refused. So a solver is never kept out. Reading the clock, and what an earlier build saved of being
-  turned away, are only tested.
+  passage, and only while the clock reads less than 30 s from then. So a solver is never kept out.
+  That nothing ends the delay early is only tested, and so are reading the clock and what an earlier
+  build saved of being turned away.
 - An object enters the museum only with a confirmed fact. No command makes a fair riddle unfair
   unless it changes what's confirmed, so nothing in the storeroom does. That the search ignores the
   storeroom is only tested.
