@@ -10,7 +10,7 @@ fn trial_numbered(number: Int, answer: ObjectName) -> Trial {
   Trial { number, riddle, recital: "I have part {number}. What am I?", museum_revision: 0 }
 }
 
-// The reply in the ticket's words, from a plain list.
+// What `history` should reply, worked out from a plain list.
 fn plain_reply(ended: [Trial], named: Text?) -> Text {
   found = ended.filter(it => named is none or named == it.riddle.answer).sorted_by(it => -it.number)
   if found.is_empty() { return "No past riddles." }

@@ -41,8 +41,7 @@ fn join(name: Str) {
 test "a name belongs to whoever joined with it, even after a power failure" {
   with_server(() => {
     join("ann")
-    power_loss()
-    start([])
+    restart()
     expect arrive("thief", "join Ann another password").starts_with("! That name is taken.")
     reply = write_bytes("thief", "login ann another password\n", 10s)
     expect reply.bytes() == "! That name and password don't match.\n" and reply.is_closed()
@@ -345,7 +344,7 @@ test "the notebook lists two objects until a confirmed fact sets them apart" {
 fn log_in(connection: Str, name: Str) -> Text { arrive(connection, "login {name} {password}") }
 
 // Cuts the power, starts the server again, and logs these players back in.
-fn restart(names: [Text]) {
+fn restart(names: [Text] = []) {
   power_loss()
   start([])
   for name in names {
@@ -373,10 +372,8 @@ test "a place in line is shared by a player's connections, and a restart ends it
     wait(1s)
     expect say("bo", "wait").starts_with("You are number 1 in line.")
 
-    power_loss()
-    start([])
-    _ = log_in("bo again", "bo")
-    expect say("bo again", "wait").starts_with("You are number 1 in line.")
+    restart(["bo"])
+    expect say("bo", "wait").starts_with("You are number 1 in line.")
   })
 }
 
@@ -403,8 +400,8 @@ fn credit_news(credit: Int) -> Text {
   "* She has put your material in a riddle. Your credit is {credit}."
 }
 
-// Gets in line, and returns what the sphinx says.
-fn approach(connection: Str) -> Text {
+// Expects `wait` to be accepted, and returns the news that follows its reply, if any.
+fn news_after_wait(connection: Str) -> Text {
   (place, news) = say(connection, "wait").cut('\n')
   expect place.starts_with("You are number")
   news else ""
@@ -414,11 +411,10 @@ test "a riddle is kept for its traveler through a power failure" {
   with_server(() => {
     stock_museum()
     expect say("tia", "riddle").starts_with("! You have no riddle.")
-    expect approach("tia") == "* Riddle 1: {comb_riddle}"
+    expect news_after_wait("tia") == "* Riddle 1: {comb_riddle}"
     expect say("tia", "wait").starts_with("! You already have a riddle.")
 
-    power_loss()
-    start([])
+    restart()
     expect log_in("tia again", "tia").ends_with("\n* Riddle 1: {comb_riddle}")
     expect say("tia again", "riddle") == "Riddle 1: {comb_riddle}"
   })
@@ -431,7 +427,7 @@ test "a stumped sphinx says so once, and serves the line in order when she has m
     confirm(["saw is sharp"])
     for name in ["zed", "cy"] {
       join(name)
-      expect approach(name) == needs_material
+      expect news_after_wait(name) == needs_material
     }
 
     confirm(["saw has teeth"])  // It could still be a comb or a dog.
@@ -451,7 +447,7 @@ test "a stumped sphinx wakes when an object goes, or when a retraction confirms 
     _ = say("cy", "add saw")
     confirm(["saw has teeth"])
     _ = say("cy", "vouch saw has no teeth")
-    expect approach("tia") == needs_material
+    expect news_after_wait("tia") == needs_material
 
     wait(10m)
     (name, line) = each(("ann", "remove saw"), ("cy", "retract saw has no teeth"))
@@ -466,7 +462,7 @@ test "travelers who arrive at once get different riddles" {
     for name in ["cy", "di", "ed"] { join(name) }
     heard = simulate(
       only: [],
-      () => tasks.map(["tia", "cy", "di", "ed"], name => approach(name) + hear(name)),
+      () => tasks.map(["tia", "cy", "di", "ed"], name => news_after_wait(name) + hear(name)),
     )
     expect heard.has(needs_material)
     for riddle in [comb_riddle, "I can eat. What am I?", "I have no teeth. What am I?"] {
@@ -477,19 +473,19 @@ test "travelers who arrive at once get different riddles" {
 
 // ## A place in line
 
-// Gets in line, and returns the reply without any news.
-fn get_in_line(connection: Str) -> Text { consult(connection, "wait").cut('\n').0 }
+// Returns the reply to `wait`, which may be a refusal, without any news.
+fn reply_to_wait(connection: Str) -> Text { consult(connection, "wait").cut('\n').0 }
 
 fn in_line_at(number: Int) -> Text { "You are number {number} in line." }
 
 test "a traveler who reconnects keeps their place when the first connection drops" {
   with_server(() => {
     for name in ["cy", "di", "ed"] { join(name) }
-    for name in ["cy", "di"] { expect approach(name) == needs_material }
+    for name in ["cy", "di"] { expect news_after_wait(name) == needs_material }
     expect log_in("cy again", "cy").ends_with(needs_material)
     close("cy")
     wait(1s)
-    expect get_in_line("ed") == in_line_at(3)
+    expect reply_to_wait("ed") == in_line_at(3)
 
     stock_museum()
     expect hear("cy again").starts_with("* Riddle 1:")
@@ -499,14 +495,14 @@ test "a traveler who reconnects keeps their place when the first connection drop
 test "a place outlasts a quit, and ends with the player's last connection" {
   with_server(() => {
     for name in ["cy", "di", "ed"] { join(name) }
-    expect approach("cy") == needs_material
+    expect news_after_wait("cy") == needs_material
     _ = log_in("cy again", "cy")
     expect say("cy", "quit") == "Farewell."
-    expect get_in_line("di") == in_line_at(2)
+    expect reply_to_wait("di") == in_line_at(2)
 
     close("cy again")
     wait(1s)
-    expect get_in_line("ed") == in_line_at(2)
+    expect reply_to_wait("ed") == in_line_at(2)
     _ = log_in("cy later", "cy")
     expect say("cy later", "leave") == "! You aren't in line."
   })
@@ -533,10 +529,10 @@ test "however connections come and go, a place lasts just while its player has o
       (on, _) = own[rng.below(own.size)]
       match rng.below(8) {
         0..=2 => if line.has(name) {
-          expect get_in_line(on) == "! You're already in line."
+          expect reply_to_wait(on) == "! You're already in line."
         } else {
           line.push(name)
-          expect get_in_line(on) == in_line_at(line.size)
+          expect reply_to_wait(on) == in_line_at(line.size)
         }
         3 => {
           expect act(on, "leave") == line.has(name)
@@ -553,7 +549,7 @@ test "however connections come and go, a place lasts just while its player has o
         }
       }
 
-      expect get_in_line("zed") == in_line_at(line.size + 1) and act("zed", "leave")
+      expect reply_to_wait("zed") == in_line_at(line.size + 1) and act("zed", "leave")
     }
 
     stock_museum()
@@ -570,7 +566,7 @@ test "when connections close and sign in at once, those who stay keep their plac
   with_server(() => {
     for name in ["cy", "di", "ed"] { join(name) }
     for (on, name) in [("cy 2", "cy"), ("cy 3", "cy"), ("di 2", "di")] { _ = log_in(on, name) }
-    for name in ["di", "cy"] { expect approach(name) == needs_material }
+    for name in ["di", "cy"] { expect news_after_wait(name) == needs_material }
     _ = hear("cy 4")
     lines = [
       ("cy", "quit"),
@@ -581,15 +577,15 @@ test "when connections close and sign in at once, those who stay keep their plac
     ]
     _ = simulate(only: [], () => tasks.map(lines, ((on, line)) => say(on, line)))
     close("cy 3")
-    expect get_in_line("ed") == in_line_at(2)
-    expect get_in_line("cy 4") == "! You're already in line."
+    expect reply_to_wait("ed") == in_line_at(2)
+    expect reply_to_wait("cy 4") == "! You're already in line."
   })
 }
 
 // Cy and then Di are in line, and the disk is too slow or too broken for the line to change.
 fn jam_the_line() {
   for name in ["ann", "cy", "di", "ed"] { join(name) }
-  for name in ["cy", "di"] { expect approach(name) == needs_material }
+  for name in ["cy", "di"] { expect news_after_wait(name) == needs_material }
   set_disk_fault(each(:slow(3s), :error, :full))
   _ = write_bytes("ann", "add comb\n", 100ms)
 }
@@ -606,7 +602,7 @@ test "a player who comes and goes while the disk is in trouble has no place afte
     expect log_in("cy again", "cy").ends_with(needs_material)
     for on in ["cy again", "cy"] { close(on) }
     mend_the_disk()
-    expect get_in_line("ed") == in_line_at(2)
+    expect reply_to_wait("ed") == in_line_at(2)
   })
 }
 
@@ -616,7 +612,7 @@ test "a player who's back before their place has been cleared isn't told that th
     close("cy")
     expect log_in("cy again", "cy") == "Welcome, cy. To see what you can do, type: help"
     mend_the_disk()
-    expect get_in_line("cy again") == in_line_at(2)
+    expect reply_to_wait("cy again") == in_line_at(2)
   })
 }
 
@@ -640,19 +636,19 @@ test "the right answer earns one passage, even at the second guess" {
   with_server(() => {
     stock_museum()
     expect say("tia", "answer comb").starts_with("! You have no riddle.")
-    _ = approach("tia")
+    _ = news_after_wait("tia")
     expect say("tia", "answer cmob").starts_with("! That wasn't in the museum")
     expect say("tia", "answer dog") == "No: dog can eat. You have one more guess."
     expect say("tia", "answer A comb!") == comb_is_right
     expect say("tia", "answer comb").starts_with("! You have no riddle.")
-    expect approach("tia").starts_with("* Riddle 2:")
+    expect news_after_wait("tia").starts_with("* Riddle 2:")
   })
 }
 
 test "a traveler who fails is turned away for half a minute, and the riddle is spent" {
   with_server(() => {
     stock_museum()
-    _ = approach("tia")
+    _ = news_after_wait("tia")
     if each(true, false) {
       expect say("tia", "give up") == "The answer was comb. She turns you away."
     } else {
@@ -668,7 +664,7 @@ test "a traveler who fails is turned away for half a minute, and the riddle is s
     wait(28s)
     expect say("tia", "wait").starts_with("! She turned you away.")
     wait(2s)
-    next = approach("tia")
+    next = news_after_wait("tia")
     expect next.starts_with("* Riddle 2:") and not next.ends_with(comb_riddle)
   })
 }
@@ -676,7 +672,7 @@ test "a traveler who fails is turned away for half a minute, and the riddle is s
 test "a riddle is judged by the museum as it stood when asked" {
   with_server(() => {
     stock_museum()
-    _ = approach("tia")
+    _ = news_after_wait("tia")
     _ = say("bo", "add saw")
     confirm(["saw has teeth", "saw cannot eat", "dog cannot eat"])
     for statement in ["comb has teeth", "comb cannot eat"] { _ = say("bo", "retract {statement}") }
@@ -691,7 +687,7 @@ test "a riddle is judged by the museum as it stood when asked" {
 test "an object that was removed and added again isn't a choice for an earlier riddle" {
   with_server(() => {
     stock_museum()
-    _ = approach("tia")
+    _ = news_after_wait("tia")
     for statement in ["dog has teeth", "dog can eat"] { expect act("bo", "retract {statement}") }
     expect act("ann", "remove dog") and act("ann", "add dog")
     if each(false, true) { confirm(["dog can eat"]) }
@@ -704,7 +700,7 @@ test "an object that was removed and added again isn't a choice for an earlier r
 test "answering on two connections at once earns one passage" {
   with_server(() => {
     stock_museum()
-    _ = approach("tia")
+    _ = news_after_wait("tia")
     _ = log_in("tia again", "tia")
     replies =
       simulate(only: [], () => tasks.map(["tia", "tia again"], on => say(on, "answer comb")))
@@ -715,7 +711,7 @@ test "answering on two connections at once earns one passage" {
 test "guessing on three connections at once gives two guesses" {
   with_server(() => {
     stock_museum()
-    _ = approach("tia")
+    _ = news_after_wait("tia")
     for on in ["second", "third"] { _ = log_in(on, "tia") }
     replies =
       simulate(only: [], () => tasks.map(["tia", "second", "third"], on => say(on, "answer dog")))
@@ -731,7 +727,7 @@ test "nobody can answer or give up another traveler's riddle" {
   with_server(() => {
     stock_museum()
     join("cy")
-    _ = approach("tia")
+    _ = news_after_wait("tia")
     for line in ["answer comb", "give up", "riddle"] {
       expect say("cy", line).starts_with("! You have no riddle.")
     }
@@ -746,7 +742,7 @@ test "an object that nobody has described doesn't stop her riddles" {
   with_server(() => {
     stock_museum()
     expect act("ann", "add kite")
-    expect approach("tia") == "* Riddle 1: {comb_riddle}"
+    expect news_after_wait("tia") == "* Riddle 1: {comb_riddle}"
   })
 }
 
@@ -761,7 +757,7 @@ test "new objects are listed apart from the museum, and left out of the notebook
     expect say("bo", "notebook")
       == "Her notebook is empty: there are no objects that she confuses." + storeroom("kite, rope")
     expect say("bo", "add kite") == "! That's already in the storeroom."
-    expect approach("tia") == "* Riddle 1: {comb_riddle}"
+    expect news_after_wait("tia") == "* Riddle 1: {comb_riddle}"
   })
 }
 
@@ -794,7 +790,7 @@ test "what was in the storeroom when she asked uses no guess, even once it's in 
   with_server(() => {
     stock_museum()
     expect act("ann", "add rope") and act("ann", "add kite")
-    _ = approach("tia")
+    _ = news_after_wait("tia")
     confirm(["kite has no teeth"])
     expect say("bo", "museum")
       == "The museum holds 4 objects: comb, dog, kite, spoon." + storeroom("rope")
@@ -824,7 +820,7 @@ test "an object stays in the museum when its fact is unconfirmed, until it's rem
     notebook = say("ann", "notebook")
     expect notebook.lines()[1..].map(line => line.cut('.').0.trim())
       == ["comb and kite", "dog and kite", "kite and spoon"]
-    expect approach("tia") == needs_material
+    expect news_after_wait("tia") == needs_material
     expect act("ann", "remove kite")
     expect hear("tia") == "* Riddle 1: {comb_riddle}"
   })
@@ -838,7 +834,7 @@ test "the storeroom doesn't count toward the two objects that a riddle needs" {
       == "The museum is empty. To stock it, type: add OBJECT" + storeroom("comb, dog, kite")
 
     confirm(["dog can eat"])
-    expect approach("tia") == needs_material
+    expect news_after_wait("tia") == needs_material
     confirm(["comb cannot eat"])
     expect hear("tia")[..] is "* Riddle 1: I can eat. What am I?"
       | "* Riddle 1: I cannot eat. What am I?"
@@ -920,7 +916,7 @@ test "Bo confirms the sample museum as README.md shows" {
       expect heard.starts_with("Noted. Confirmed:")
     }
 
-    expect heard.ends_with(no_more) and approach("bo") == "* Riddle 1: {comb_riddle}"
+    expect heard.ends_with(no_more) and news_after_wait("bo") == "* Riddle 1: {comb_riddle}"
   })
 }
 
@@ -936,7 +932,7 @@ test "a traveler can answer a stumped sphinx's questions, in line and with a rid
   with_server(() => {
     stock_with_kite()
     confirm(["kite can fly"])
-    expect approach("cy") == needs_material
+    expect news_after_wait("cy") == needs_material
     expect say("cy", "question") == asks("kite has teeth")
     expect say("cy", "no") == "{noted_once("kite has no teeth")}\n{asks("spoon can fly")}"
     expect say("bo", "question") == asks("kite has teeth") and act("bo", "no")
@@ -1050,7 +1046,9 @@ test "only another question replaces the open one, and only on its own connectio
       expect not act("cy", line)
     }
 
-    expect act("cy", "look dog") and act("cy", "add saw") and approach("cy").starts_with("* Riddle")
+    expect act("cy", "look dog")
+      and act("cy", "add saw")
+      and news_after_wait("cy").starts_with("* Riddle")
     _ = log_in("cy again", "cy")
     expect say("cy again", "yes") == no_question and say("cy again", "question") == no_more
     expect say("cy", "Yes.") == "{noted_once("kite has teeth")}\n{asks("kite can eat")}"
@@ -1110,11 +1108,11 @@ test "a riddle earns one credit for each player that it relied on" {
     _ = say("liar", "vouch dog cannot eat")
     _ = say("idler", "vouch comb is black")
 
-    _ = approach("tia")
+    _ = news_after_wait("tia")
     _ = say("tia", "answer comb")
     expect hear("backer") == credit_news(1) and hear("liar") == "" and hear("idler") == ""
     for _ in 0..2 {
-      answer = if approach("tia").contains("I can eat") { "dog" } else { "spoon" }
+      answer = if news_after_wait("tia").contains("I can eat") { "dog" } else { "spoon" }
       expect say("tia", "answer {answer}").starts_with("Yes")
     }
 
@@ -1132,7 +1130,7 @@ test "credit doesn't show who gave the answer until the riddle ends" {
     stock_museum(comb_donor: "tia")
     everyone = ["ann", "bo", "tia"]
     scores = everyone.map(name => say(name, "scores"))
-    expect approach("tia") == "* Riddle 1: {comb_riddle}"
+    expect news_after_wait("tia") == "* Riddle 1: {comb_riddle}"
     expect everyone.map(name => say(name, "scores")) == scores
     expect say("tia", "answer dog") == "No: dog can eat. You have one more guess."
     expect everyone.map(name => say(name, "scores")) == scores
@@ -1153,7 +1151,7 @@ test "who gets credit is decided when she asks, and a crash doesn't change it" {
   with_server(() => {
     stock_museum()
     join("di")
-    _ = approach("tia")
+    _ = news_after_wait("tia")
     for fact in sample_facts {
       expect act("di", "vouch {fact}") and act("bo", "retract {fact}")
     }
@@ -1168,7 +1166,7 @@ test "who gets credit is decided when she asks, and a crash doesn't change it" {
 test "contributors who end their riddles at once each get credit for both" {
   with_server(() => {
     stock_museum()
-    for name in ["ann", "bo"] { expect approach(name).starts_with("* Riddle") }
+    for name in ["ann", "bo"] { expect news_after_wait(name).starts_with("* Riddle") }
     lines = [("ann", "answer comb"), ("bo", "give up")]
     _ = simulate(only: [], () => tasks.map(lines, ((name, line)) => say(name, line)))
     expect say("tia", "scores").starts_with("Solvers: ann 1\nContributors: ann 2, bo 2\n")
@@ -1187,10 +1185,10 @@ fn consult(connection: Str, line: Str) -> Text {
   say(connection, line)
 }
 
-// Gets in line, and returns the riddle with its number, as in "Riddle 1: I can eat. What am I?".
-fn take_riddle(connection: Str) -> Text {
+// Expects `wait` to bring a riddle, and returns it as in "Riddle 1: I can eat. What am I?".
+fn riddle_after_wait(connection: Str) -> Text {
   _ = hear(connection)
-  approach(connection).strip_prefix("* ") else panic("a riddle comes as news")
+  news_after_wait(connection).strip_prefix("* ") else panic("a riddle comes as news")
 }
 
 fn past_line(riddle: Str, answer: Str) -> Text { "  {riddle} Answer: {answer}." }
@@ -1205,7 +1203,7 @@ fn sample_answer(riddle: Str) -> Text {
 fn solve_the_comb() {
   stock_museum()
   join("cy")
-  expect approach("cy") == "* Riddle 1: {comb_riddle}" and act("cy", "answer comb")
+  expect news_after_wait("cy") == "* Riddle 1: {comb_riddle}" and act("cy", "answer comb")
 }
 
 test "there are no past riddles before anyone has waited, and help lists the command" {
@@ -1244,9 +1242,9 @@ test "anyone can read a riddle that has ended" {
 test "the history has riddles that were solved or given up, and outlasts a crash" {
   with_server(() => {
     solve_the_comb()
-    second = take_riddle("cy")
+    second = riddle_after_wait("cy")
     expect act("cy", "answer {sample_answer(second)}")
-    third = take_riddle("cy")
+    third = riddle_after_wait("cy")
     expect act("cy", "give up")
     expect second.starts_with("Riddle 2:") and third.starts_with("Riddle 3:")
     lines = [third, second].map(riddle => past_line(riddle, sample_answer(riddle)))
@@ -1263,7 +1261,7 @@ test "the history has riddles that were solved or given up, and outlasts a crash
 test "an open riddle is neither listed nor counted, however it later ends" {
   with_server(() => {
     stock_museum()
-    _ = approach("tia")
+    _ = news_after_wait("tia")
     expect act("tia", "answer dog")
     for name in ["ann", "tia"] {
       for line in ["history", "history comb"] { expect say(name, line) == no_history }
@@ -1277,8 +1275,8 @@ test "an open riddle is neither listed nor counted, however it later ends" {
 test "riddles are listed by number, and not by when they ended" {
   with_server(() => {
     stock_museum()
-    _ = approach("tia")
-    second = take_riddle("bo")
+    _ = news_after_wait("tia")
+    second = riddle_after_wait("bo")
     line = past_line(second, sample_answer(second))
     expect act("bo", "give up") and say("bo", "history") == "1 past riddle:\n{line}"
     expect act("tia", "give up") and say("tia", "history") == "2 past riddles:\n{line}\n{comb_line}"
@@ -1301,7 +1299,7 @@ test "a past riddle stays when its answer is removed, and when the name is added
 test "a riddle keeps its words though the museum changes while it's open" {
   with_server(() => {
     stock_museum()
-    _ = approach("tia")
+    _ = news_after_wait("tia")
     for name in ["ann", "bo"] { expect act(name, "retract comb has teeth") }
     confirm(["comb has the teeth"])
     expect act("tia", "answer comb") and say("tia", "history comb") == just_the_comb
@@ -1319,7 +1317,7 @@ fn solve_cat_and_egg(parts: [Text]) -> List<Text> {
 
   var lines = List<Text>()
   for number in 1..=2 * parts.size {
-    riddle = take_riddle("cy")
+    riddle = riddle_after_wait("cy")
     answer = if riddle.contains("I have no ") { "egg" } else { "cat" }
     expect riddle.starts_with("Riddle {number}:")
       and say("cy", "answer {answer}").starts_with("Yes")
@@ -1354,8 +1352,8 @@ test "reading the history changes nothing, in line or with a riddle or a questio
   with_server(() => {
     solve_the_comb()
     expect act("ann", "add kite") and consult("tia", "question kite") == asks("kite has teeth")
-    for name in ["tia", "bo"] { _ = take_riddle(name) }
-    expect approach("cy") == needs_material
+    for name in ["tia", "bo"] { _ = riddle_after_wait(name) }
+    expect news_after_wait("cy") == needs_material
 
     views = ["museum", "notebook", "scores", "look comb", "riddle", "history"]
     before = views.map(line => say("tia", line))
@@ -1374,8 +1372,8 @@ test "riddles that end at once each enter the history, and a reader sees whole o
   with_server(() => {
     stock_museum()
     for name in ["cy", "di"] { join(name) }
-    _ = approach("tia")
-    second = take_riddle("cy")
+    _ = news_after_wait("tia")
+    second = riddle_after_wait("cy")
     line = past_line(second, sample_answer(second))
     both = "2 past riddles:\n{line}\n{comb_line}"
     lines = [("di", "history"), ("tia", "answer comb"), ("cy", "give up")]
@@ -1401,7 +1399,7 @@ fn stock_many_riddles() {
 
 fn solve_riddles(connection: Str, count: Int) {
   for _ in 0..count {
-    expect approach(connection).starts_with("* Riddle") and act(connection, "answer ball")
+    expect news_after_wait(connection).starts_with("* Riddle") and act(connection, "answer ball")
   }
 }
 
@@ -1411,7 +1409,7 @@ test "a player is asked 100 riddles in a day, and more from midnight UTC" {
   with_server(() => {
     stock_many_riddles()
     solve_riddles("tia", 99)
-    expect approach("tia").starts_with("* Riddle 100:")
+    expect news_after_wait("tia").starts_with("* Riddle 100:")
     expect say("tia", "wait").starts_with("! You already have a riddle.")
     if each(true, false) {
       expect act("tia", "answer ball")
@@ -1447,7 +1445,7 @@ test "a riddle counts on the day when it's asked, and not when its traveler got 
     confirm(["kite can fly"])
 
     move_clock(24h)
-    for name in ["tia", "cy"] { expect approach(name) == needs_material }
+    for name in ["tia", "cy"] { expect news_after_wait(name) == needs_material }
     move_clock(-24h)
     confirm(["ball cannot fly"])
     expect hear("cy").starts_with("* Riddle 101:")
@@ -1472,7 +1470,7 @@ test "however riddles end and the clock moves, each player has exactly 100 for e
       edit count = asked.get_or_insert((name, time.date(server_time())), 0)
       has_riddle = count < 100
       if has_riddle {
-        expect approach(name).starts_with("* Riddle")
+        expect news_after_wait(name).starts_with("* Riddle")
         count += 1
       } else {
         expect say(name, "wait") == come_back_tomorrow
@@ -1503,7 +1501,7 @@ fn set_clock(to: Moment) { move_clock(to - server_time()) }
 test "a clock that's set back doesn't stretch the 30 seconds, or bring them back for a solver" {
   with_server(() => {
     stock_museum()
-    _ = approach("tia")
+    _ = news_after_wait("tia")
     noon = server_time()
     expect act("tia", "give up")
     set_clock(noon - 10s)
@@ -1515,7 +1513,7 @@ test "a clock that's set back doesn't stretch the 30 seconds, or bring them back
     expect say("tia", "answer {sample_answer(riddle else "")}").starts_with("Yes")
 
     set_clock(noon + each(10s, -1h))
-    expect get_in_line("tia") == in_line_at(1)
+    expect reply_to_wait("tia") == in_line_at(1)
   })
 }
 
@@ -1553,7 +1551,7 @@ test "however the clock moves, only a traveler who has just been turned away is 
         continue
       }
 
-      expect approach("tia").starts_with("* Riddle")
+      expect news_after_wait("tia").starts_with("* Riddle")
       ending = rng.below(3)
       turned_away_at = if ending == 0 { none } else { some(now) }
       match ending {
@@ -1574,13 +1572,12 @@ test "whatever fails, a riddle that was heard stays with its traveler and isn't 
     stock_museum()
     heard = simulate(() => say("tia", "wait") + hear("tia"))
 
-    power_loss()
-    start([])
+    restart()
     has_riddle = log_in("tia again", "tia").contains(comb_riddle)
     expect has_riddle or not heard.contains("Riddle")
 
     join("cy")
-    expect approach("cy").contains(comb_riddle) == not has_riddle
+    expect news_after_wait("cy").contains(comb_riddle) == not has_riddle
     expect act("cy", "give up") and act("tia again", "give up") == has_riddle
     expect say("cy", "scores").contains(if has_riddle { "ann 2, bo 2" } else { "ann 1, bo 1" })
   })
@@ -1589,11 +1586,10 @@ test "whatever fails, a riddle that was heard stays with its traveler and isn't 
 test "whatever fails, an answer earns its passage once, and a confirmed one is kept" {
   with_server(() => {
     stock_museum()
-    _ = approach("tia")
+    _ = news_after_wait("tia")
     reply = simulate(() => say("tia", "answer comb"))
 
-    power_loss()
-    start([])
+    restart()
     is_open = log_in("tia again", "tia").contains(comb_riddle)
     expect not (is_open and reply == comb_is_right)
     if is_open { expect say("tia again", "answer comb") == comb_is_right }
@@ -1604,7 +1600,7 @@ test "whatever fails, an answer earns its passage once, and a confirmed one is k
 test "whatever fails, credit comes once, and only with the end of its riddle" {
   with_server(() => {
     stock_museum()
-    _ = approach("tia")
+    _ = news_after_wait("tia")
     _ = say("tia", "answer dog")
     ending = each("answer comb", "answer spoon", "give up")
     _ = simulate(() => say("tia", ending))
@@ -1621,7 +1617,7 @@ test "whatever fails, credit comes once, and only with the end of its riddle" {
 test "whatever fails, a riddle is in the history exactly when it has ended" {
   with_server(() => {
     stock_museum()
-    _ = approach("tia")
+    _ = news_after_wait("tia")
     ending = each("answer comb", "give up")
     reply = simulate(() => say("tia", ending))
 
@@ -1639,11 +1635,10 @@ test "whatever fails, a riddle is in the history exactly when it has ended" {
 test "whatever fails, a guess that she called wrong isn't given back" {
   with_server(() => {
     stock_museum()
-    _ = approach("tia")
+    _ = news_after_wait("tia")
     reply = simulate(() => say("tia", "answer dog"))
 
-    power_loss()
-    start([])
+    restart()
     expect log_in("tia again", "tia").contains(comb_riddle)
     is_last_guess = say("tia again", "answer spoon").ends_with("She turns you away.")
     expect is_last_guess or not reply.contains("No:")
@@ -1681,7 +1676,7 @@ test "a riddle that goes stale while it waits to be saved isn't asked" {
 test "a shutdown says goodbye to those in line, and doesn't wait for them" {
   with_server(() => {
     join("tia")
-    expect approach("tia") == needs_material
+    expect news_after_wait("tia") == needs_material
     since = checkpoint()
     send_sigterm()
     expect since.exit_codes() == [0] and checkpoint().at - since.at < 3_000
@@ -1793,7 +1788,7 @@ test "she asks a fair, new riddle whenever there is one, as the museum changes" 
       if round == 10 { restart(witnesses + ["tia"]) }
 
       fair = fair_riddles(votes, on_show)
-      heard = approach("tia")
+      heard = news_after_wait("tia")
       if asked.has_all(Set.of(fair.keys())) {
         expect heard == needs_material and act("tia", "leave")
       } else {

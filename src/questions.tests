@@ -64,7 +64,7 @@ test "an article comes only from those who affirm the fact, and of this object f
   expect asked(museum, "kite") == "kite has tail"
 }
 
-// ## A plain model, from the ticket's words, which calls nothing of the game's
+// ## A plain model of "Her questions" in NOTES.md, which calls nothing of the game's
 
 // Their alphabetical order differs from that of their Traits.
 const model_facts: List<Text> = [
