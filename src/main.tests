@@ -3,38 +3,17 @@ import random
 import tasks
 import time
 import server/scenarios {
-  checkpoint, close, move_clock, power_loss, send_sigterm, set_disk_fault, start, wait, write_bytes,
+  checkpoint, close, move_clock, send_sigterm, set_disk_fault, wait, write_bytes,
+}
+import ./scenes/helpers {
+  act, asks, comb_is_right, comb_line, comb_riddle, confirm, consult, contributors, credit_news,
+  hear, in_line_at, join, just_the_comb, log_in, needs_material, news_after_wait, no_history,
+  noted_once, password, reply_to_wait, restart, riddle_after_wait, sample_answer, sample_facts, say,
+  stock_museum, stock_with_kite, storeroom, with_server,
 }
 import ./worlds { Hint, Said }
 
 with scenarios
-
-const password = "sand and stone"
-
-fn with_server(scenario: fn()) {
-  scenarios.run(main, settings: ["--listen", "127.0.0.1:8090"], scenario)
-}
-
-// Returns what has arrived on the named connection, which is opened if need be.
-fn hear(connection: Str) -> Text {
-  write_bytes(connection, "", 1s).bytes().utf8_lossy().trim_end()
-}
-
-// Sends a line on the named connection, and returns what arrives.
-fn say(connection: Str, line: Str) -> Text {
-  write_bytes(connection, "{line}\n", 10s).bytes().utf8_lossy().trim_end()
-}
-
-// Opens a connection, skips the greeting and sends a first line.
-fn arrive(connection: Str, line: Str) -> Text {
-  _ = hear(connection)
-  say(connection, line)
-}
-
-// The player's connection has the same name as the player.
-fn join(name: Str) {
-  expect arrive(name, "join {name} {password}").starts_with("Welcome, {name}.")
-}
 
 // ## Signing in
 
@@ -42,17 +21,17 @@ test "a name belongs to whoever joined with it, even after a power failure" {
   with_server(() => {
     join("ann")
     restart()
-    expect arrive("thief", "join Ann another password").starts_with("! That name is taken.")
+    expect consult("thief", "join Ann another password").starts_with("! That name is taken.")
     reply = write_bytes("thief", "login ann another password\n", 10s)
     expect reply.bytes() == "! That name and password don't match.\n" and reply.is_closed()
-    expect arrive("ghost", "login bo {password}") == "! That name and password don't match."
-    expect arrive("back", "LOGIN Ann {password}\r").starts_with("Welcome, ann.")
+    expect consult("ghost", "login bo {password}") == "! That name and password don't match."
+    expect consult("back", "LOGIN Ann {password}\r").starts_with("Welcome, ann.")
   })
 }
 
 test "a bad name or a weak password can be corrected" {
   with_server(() => {
-    expect arrive("ann", "join a.n {password}").starts_with("! A name is")
+    expect consult("ann", "join a.n {password}").starts_with("! A name is")
     expect say("ann", "join ann short").starts_with("! A password needs")
     expect say("ann", "join ann").starts_with("! A password needs")
     expect say("ann", "help").starts_with("Type: join")
@@ -63,8 +42,8 @@ test "a bad name or a weak password can be corrected" {
 test "a player who joined with a line of 256 bytes can log in" {
   with_server(() => {
     long = "x".repeat(256 - "join ann ".size)
-    expect arrive("ann", "join ann {long}").starts_with("Welcome, ann.")
-    expect arrive("back", "login ann {long}").starts_with("Welcome, ann.")
+    expect consult("ann", "join ann {long}").starts_with("Welcome, ann.")
+    expect consult("back", "login ann {long}").starts_with("Welcome, ann.")
   })
 }
 
@@ -73,14 +52,14 @@ test "at any length, a player can log in exactly if they were able to join" {
     name = "n".repeat(each(1, 20))
     ending = each("", "\r")
     typed = "{name} ".pad_end(each(249..=254), 'x') + ending
-    has_joined = arrive("first", "join {typed}").starts_with("Welcome")
-    expect arrive("back", "login {typed}").starts_with("Welcome") == has_joined
+    has_joined = consult("first", "join {typed}").starts_with("Welcome")
+    expect consult("back", "login {typed}").starts_with("Welcome") == has_joined
   })
 }
 
 test "a stranger's line that isn't a command closes the connection" {
   with_server(() => {
-    expect arrive("robot", "EHLO x\njoin ann {password}").starts_with("! She doesn't talk")
+    expect consult("robot", "EHLO x\njoin ann {password}").starts_with("! She doesn't talk")
     _ = hear("binary")
     expect write_bytes("binary", concat([[0xff, '\n'], "join ann {password}\n"]), 1s).is_closed()
     join("ann")
@@ -90,7 +69,7 @@ test "a stranger's line that isn't a command closes the connection" {
 test "when two join with one name at once, only one gets it" {
   with_server(() => {
     replies = simulate(only: [], () => {
-      tasks.map(["a", "b"], connection => arrive(connection, "join ann {password}"))
+      tasks.map(["a", "b"], connection => consult(connection, "join ann {password}"))
     })
 
     expect replies.count(reply => reply.starts_with("Welcome")) == 1
@@ -278,7 +257,7 @@ test "a fact that was saved as \"has no any wings\" can be vouched for and retra
 
 test "a curly apostrophe is read as a plain one, except in a password" {
   with_server(() => {
-    expect arrive("ann", "join ann sand’s and stone").starts_with("Welcome, ann.")
+    expect consult("ann", "join ann sand’s and stone").starts_with("Welcome, ann.")
     expect act("ann", "add dog")
     expect say("ann", "vouch dog can’t fly") == noted_once("dog cannot fly")
     expect say("ann", "add cat’s eye")
@@ -289,16 +268,9 @@ test "a curly apostrophe is read as a plain one, except in a password" {
       and say("ann", "look cat’s eye") == say("ann", "look cat's eye")
     expect say("ann", "add café").starts_with("! Name an object")
 
-    expect arrive("plain", "login ann sand's and stone") == "! That name and password don't match."
-    expect arrive("curly", "login ann sand’s and stone").starts_with("Welcome, ann.")
+    expect consult("plain", "login ann sand's and stone") == "! That name and password don't match."
+    expect consult("curly", "login ann sand’s and stone").starts_with("Welcome, ann.")
   })
-}
-
-// Ann and Bo both vouch for each statement.
-fn confirm(statements: [Str]) {
-  for name in ["ann", "bo"] {
-    for statement in statements { expect say(name, "vouch {statement}").starts_with("Noted.") }
-  }
 }
 
 test "one player can't dispute what others confirmed, and then remove the object" {
@@ -341,18 +313,6 @@ test "the notebook lists two objects until a confirmed fact sets them apart" {
 
 // ## The gate
 
-fn log_in(connection: Str, name: Str) -> Text { arrive(connection, "login {name} {password}") }
-
-// Cuts the power, starts the server again, and logs these players back in.
-fn restart(names: [Text] = []) {
-  power_loss()
-  start([])
-  for name in names {
-    close(name)
-    expect log_in(name, name).starts_with("Welcome")
-  }
-}
-
 test "a place in line is shared by a player's connections, and a restart ends it" {
   with_server(() => {
     join("ann")
@@ -375,36 +335,6 @@ test "a place in line is shared by a player's connections, and a restart ends it
     restart(["bo"])
     expect say("bo", "wait").starts_with("You are number 1 in line.")
   })
-}
-
-const comb_riddle = "I have teeth, but I cannot eat. What am I?"
-
-const needs_material =
-  "* The sphinx needs material. You keep your place. To help her, type: question"
-
-const sample_facts = [
-  "comb has teeth", "comb cannot eat", "dog has teeth", "dog can eat", "spoon has no teeth",
-  "spoon cannot eat",
-]
-
-// Ann and Bo stock a museum that has three riddles, of which the comb's is the best. Tia is
-// a traveler.
-fn stock_museum(comb_donor: Str = "ann") {
-  for name in ["ann", "bo", "tia"] { join(name) }
-  _ = say(comb_donor, "add comb")
-  for object in ["dog", "spoon"] { _ = say("ann", "add {object}") }
-  confirm(sample_facts)
-}
-
-fn credit_news(credit: Int) -> Text {
-  "* She has put your material in a riddle. Your credit is {credit}."
-}
-
-// Expects `wait` to be accepted, and returns the news that follows its reply, if any.
-fn news_after_wait(connection: Str) -> Text {
-  (place, news) = say(connection, "wait").cut('\n')
-  expect place.starts_with("You are number")
-  news else ""
 }
 
 test "a riddle is kept for its traveler through a power failure" {
@@ -472,11 +402,6 @@ test "travelers who arrive at once get different riddles" {
 }
 
 // ## A place in line
-
-// Returns the reply to `wait`, which may be a refusal, without any news.
-fn reply_to_wait(connection: Str) -> Text { consult(connection, "wait").cut('\n').0 }
-
-fn in_line_at(number: Int) -> Text { "You are number {number} in line." }
 
 test "a traveler who reconnects keeps their place when the first connection drops" {
   with_server(() => {
@@ -629,9 +554,6 @@ test "a shutdown doesn't wait for the disk to let a place be cleared" {
 
 // ## Answers
 
-const comb_is_right =
-  "Yes, comb. The gate swings open, and you enter the city. You have earned 1 passage."
-
 test "the right answer earns one passage, even at the second guess" {
   with_server(() => {
     stock_museum()
@@ -746,8 +668,6 @@ test "an object that nobody has described doesn't stop her riddles" {
   })
 }
 
-fn storeroom(names: Str) -> Text { "\nIn the storeroom, until a fact is confirmed: {names}." }
-
 test "new objects are listed apart from the museum, and left out of the notebook's pairs" {
   with_server(() => {
     stock_museum()
@@ -858,20 +778,6 @@ const no_more =
   "She has no more questions for you. To give her something new, type: vouch OBJECT FACT"
 
 const no_question = "! She has no question open with you. Type: question"
-
-fn asks(statement: Str) -> Text { "Is it true that {statement}? Type: yes, no or skip" }
-
-// The reply to the first voice on a fact.
-fn noted_once(statement: Str) -> Text {
-  "Noted. Unconfirmed: {statement} (1 for, 0 against, needs 1 more)."
-}
-
-// The sample museum, with a kite in its storeroom. Cy has joined.
-fn stock_with_kite() {
-  stock_museum()
-  join("cy")
-  expect act("ann", "add kite")
-}
 
 test "two players describe a new object by answering her questions" {
   with_server(() => {
@@ -1141,12 +1047,6 @@ test "credit doesn't show who gave the answer until the riddle ends" {
   })
 }
 
-// The leading contributors, as `scores` gives them on this connection.
-fn contributors(connection: Str) -> Text {
-  scores = say(connection, "scores")
-  (scores.cut_text("Contributors: ").1 else panic("no scores")).cut('\n').0
-}
-
 test "who gets credit is decided when she asks, and a crash doesn't change it" {
   with_server(() => {
     stock_museum()
@@ -1175,29 +1075,7 @@ test "contributors who end their riddles at once each get credit for both" {
 
 // ## Her past riddles
 
-const no_history = "No past riddles."
-const comb_line = "  Riddle 1: I have teeth, but I cannot eat. What am I? Answer: comb."
-const just_the_comb = "1 past riddle:\n{comb_line}"
-
-// Sends a line once any news has been heard, and returns the reply alone.
-fn consult(connection: Str, line: Str) -> Text {
-  _ = hear(connection)
-  say(connection, line)
-}
-
-// Expects `wait` to bring a riddle, and returns it as in "Riddle 1: I can eat. What am I?".
-fn riddle_after_wait(connection: Str) -> Text {
-  _ = hear(connection)
-  news_after_wait(connection).strip_prefix("* ") else panic("a riddle comes as news")
-}
-
 fn past_line(riddle: Str, answer: Str) -> Text { "  {riddle} Answer: {answer}." }
-
-// The answer to one of the sample museum's riddles.
-fn sample_answer(riddle: Str) -> Text {
-  if riddle.ends_with(comb_riddle) { return "comb" }
-  if riddle.contains("I can eat") { "dog" } else { "spoon" }
-}
 
 // Cy has solved the sample museum's first riddle.
 fn solve_the_comb() {
@@ -1494,6 +1372,7 @@ test "however riddles end and the clock moves, each player has exactly 100 for e
 // ## A clock that's set back
 
 const turned_away = "! She turned you away. You may get in line again 30 seconds after that."
+
 const too_new = "! Only its donor may remove an object in its first ten minutes."
 
 fn set_clock(to: Moment) { move_clock(to - server_time()) }
@@ -1687,6 +1566,7 @@ test "a shutdown says goodbye to those in line, and doesn't wait for them" {
 // ## A whole game against a plain model
 
 const witnesses: List<Text> = ["ann", "bo", "cy"]
+
 const model_traits = 3
 
 // For each object in the museum or the storeroom, what each witness says of each trait.
@@ -1726,9 +1606,6 @@ fn hints_in(riddle: Str) -> List<Hint> {
 
   hints
 }
-
-// Sends a line as a witness, and returns whether it was accepted.
-fn act(witness: Str, line: Str) -> Bool { not say(witness, line).contains("! ") }
 
 fn edit_museum(edit votes: Votes, edit rng: random.Rng) {
   object = rng.below(4)
