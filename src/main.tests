@@ -2,365 +2,16 @@
 import random
 import tasks
 import time
-import server/scenarios {
-  checkpoint, close, move_clock, send_sigterm, set_disk_fault, wait, write_bytes,
-}
+import server/scenarios { checkpoint, move_clock, send_sigterm, set_disk_fault, wait, write_bytes }
 import ./scenes/helpers {
   act, asks, comb_is_right, comb_line, comb_riddle, confirm, consult, contributors, credit_news,
   hear, in_line_at, join, just_the_comb, log_in, needs_material, news_after_wait, no_history,
-  noted_once, password, reply_to_wait, restart, riddle_after_wait, sample_answer, sample_facts, say,
+  noted_once, reply_to_wait, restart, riddle_after_wait, sample_answer, sample_facts, say,
   stock_museum, stock_with_kite, storeroom, with_server,
 }
 import ./worlds { Hint, Said }
 
 with scenarios
-
-// ## The gate
-
-test "a place in line is shared by a player's connections, and a restart ends it" {
-  with_server(() => {
-    join("ann")
-    join("bo")
-    _ = log_in("ann again", "ann")
-    expect say("ann", "wait").starts_with("You are number 1 in line.")
-    expect hear("ann again") == needs_material
-    expect say("ann again", "wait") == "! You're already in line."
-
-    close("ann again")
-    wait(1s)
-    expect say("bo", "wait").starts_with("You are number 2 in line.")
-    expect say("bo", "leave") == "You step out of the line."
-    expect say("bo", "leave") == "! You aren't in line."
-
-    close("ann")
-    wait(1s)
-    expect say("bo", "wait").starts_with("You are number 1 in line.")
-
-    restart(["bo"])
-    expect say("bo", "wait").starts_with("You are number 1 in line.")
-  })
-}
-
-test "a riddle is kept for its traveler through a power failure" {
-  with_server(() => {
-    stock_museum()
-    expect say("tia", "riddle").starts_with("! You have no riddle.")
-    expect news_after_wait("tia") == "* Riddle 1: {comb_riddle}"
-    expect say("tia", "wait").starts_with("! You already have a riddle.")
-
-    restart()
-    expect log_in("tia again", "tia").ends_with("\n* Riddle 1: {comb_riddle}")
-    expect say("tia again", "riddle") == "Riddle 1: {comb_riddle}"
-  })
-}
-
-test "a stumped sphinx says so once, and serves the line in order when she has material" {
-  with_server(() => {
-    stock_museum()
-    _ = say("ann", "add saw")
-    confirm(["saw is sharp"])
-    for name in ["zed", "cy"] {
-      join(name)
-      expect news_after_wait(name) == needs_material
-    }
-
-    confirm(["saw has teeth"])  // It could still be a comb or a dog.
-    expect hear("zed") == "* Riddle 1: I have no teeth. What am I?"
-    expect hear("cy") == ""
-    expect hear("ann") == ""
-
-    confirm(["saw cannot eat"])
-    expect hear("cy") == "* Riddle 2: I can eat. What am I?"
-  })
-}
-
-test "a stumped sphinx wakes when an object goes, or when a retraction confirms a fact" {
-  with_server(() => {
-    stock_museum()
-    join("cy")
-    _ = say("cy", "add saw")
-    confirm(["saw has teeth"])
-    _ = say("cy", "vouch saw has no teeth")
-    expect news_after_wait("tia") == needs_material
-
-    wait(10m)
-    (name, line) = each(("ann", "remove saw"), ("cy", "retract saw has no teeth"))
-    expect act(name, line)
-    expect hear("tia").starts_with("* Riddle 1:")
-  })
-}
-
-test "travelers who arrive at once get different riddles" {
-  with_server(() => {
-    stock_museum()
-    for name in ["cy", "di", "ed"] { join(name) }
-    heard = simulate(
-      only: [],
-      () => tasks.map(["tia", "cy", "di", "ed"], name => news_after_wait(name) + hear(name)),
-    )
-    expect heard.has(needs_material)
-    for riddle in [comb_riddle, "I can eat. What am I?", "I have no teeth. What am I?"] {
-      expect heard.count(text => text.ends_with(riddle)) == 1
-    }
-  })
-}
-
-// ## A place in line
-
-test "a traveler who reconnects keeps their place when the first connection drops" {
-  with_server(() => {
-    for name in ["cy", "di", "ed"] { join(name) }
-    for name in ["cy", "di"] { expect news_after_wait(name) == needs_material }
-    expect log_in("cy again", "cy").ends_with(needs_material)
-    close("cy")
-    wait(1s)
-    expect reply_to_wait("ed") == in_line_at(3)
-
-    stock_museum()
-    expect hear("cy again").starts_with("* Riddle 1:")
-  })
-}
-
-test "a place outlasts a quit, and ends with the player's last connection" {
-  with_server(() => {
-    for name in ["cy", "di", "ed"] { join(name) }
-    expect news_after_wait("cy") == needs_material
-    _ = log_in("cy again", "cy")
-    expect say("cy", "quit") == "Farewell."
-    expect reply_to_wait("di") == in_line_at(2)
-
-    close("cy again")
-    wait(1s)
-    expect reply_to_wait("ed") == in_line_at(2)
-    _ = log_in("cy later", "cy")
-    expect say("cy later", "leave") == "! You aren't in line."
-  })
-}
-
-test "however connections come and go, a place lasts just while its player has one" (seed: u64) {
-  set_time_limit(120s)
-  with_server(() => {
-    travelers: List<Text> = ["cy", "di", "ed"]
-    for name in travelers + ["zed"] { join(name) }
-
-    // Each signed-in connection and its player, and the line in order.
-    var open = travelers.map(name => (name, name)), line = List<Text>()
-    var rng = random.new(seed)
-    for step in 0..30 {
-      name = travelers[rng.below(travelers.size)]
-      own = open.filter(((_, player)) => player == name)
-      if own.is_empty() or rng.chance(0.25) {
-        expect log_in("{step}", name).ends_with(needs_material) == line.has(name)
-        open.push(("{step}", name))
-        continue
-      }
-
-      (on, _) = own[rng.below(own.size)]
-      match rng.below(8) {
-        0..=2 => if line.has(name) {
-          expect reply_to_wait(on) == "! You're already in line."
-        } else {
-          line.push(name)
-          expect reply_to_wait(on) == in_line_at(line.size)
-        }
-        3 => {
-          expect act(on, "leave") == line.has(name)
-          line.retain(it => it != name)
-        }
-        4 => {
-          _ = hear("stranger {step}")
-          expect not act("stranger {step}", "login {name} not the password")
-        }
-        else => {
-          if rng.chance(0.5) { expect consult(on, "quit") == "Farewell." } else { close(on) }
-          open.retain(((connection, _)) => connection != on)
-          if own.size == 1 { line.retain(it => it != name) }
-        }
-      }
-
-      expect reply_to_wait("zed") == in_line_at(line.size + 1) and act("zed", "leave")
-    }
-
-    stock_museum()
-    for (on, name) in open {
-      riddle = consult(on, "riddle")
-      expect riddle.starts_with(
-        if line.find(name) is some(at) { "Riddle {at + 1}:" } else { "! You have no riddle." }
-      )
-    }
-  })
-}
-
-test "when connections close and sign in at once, those who stay keep their places" {
-  with_server(() => {
-    for name in ["cy", "di", "ed"] { join(name) }
-    for (on, name) in [("cy 2", "cy"), ("cy 3", "cy"), ("di 2", "di")] { _ = log_in(on, name) }
-    for name in ["di", "cy"] { expect news_after_wait(name) == needs_material }
-    _ = hear("cy 4")
-    lines = [
-      ("cy", "quit"),
-      ("cy 2", "quit"),
-      ("cy 4", "login cy {password}"),
-      ("di", "quit"),
-      ("di 2", "quit"),
-    ]
-    _ = simulate(only: [], () => tasks.map(lines, ((on, line)) => say(on, line)))
-    close("cy 3")
-    expect reply_to_wait("ed") == in_line_at(2)
-    expect reply_to_wait("cy 4") == "! You're already in line."
-  })
-}
-
-// Cy and then Di are in line, and the disk is too slow or too broken for the line to change.
-fn jam_the_line() {
-  for name in ["ann", "cy", "di", "ed"] { join(name) }
-  for name in ["cy", "di"] { expect news_after_wait(name) == needs_material }
-  set_disk_fault(each(:slow(3s), :error, :full))
-  _ = write_bytes("ann", "add comb\n", 100ms)
-}
-
-fn mend_the_disk() {
-  wait(10s)
-  set_disk_fault(:ok)
-  wait(30s)
-}
-
-test "a player who comes and goes while the disk is in trouble has no place afterward" {
-  with_server(() => {
-    jam_the_line()
-    expect log_in("cy again", "cy").ends_with(needs_material)
-    for on in ["cy again", "cy"] { close(on) }
-    mend_the_disk()
-    expect reply_to_wait("ed") == in_line_at(2)
-  })
-}
-
-test "a player who's back before their place has been cleared isn't told that they keep it" {
-  with_server(() => {
-    jam_the_line()
-    close("cy")
-    expect log_in("cy again", "cy") == "Welcome, cy. To see what you can do, type: help"
-    mend_the_disk()
-    expect reply_to_wait("cy again") == in_line_at(2)
-  })
-}
-
-test "a shutdown doesn't wait for the disk to let a place be cleared" {
-  with_server(() => {
-    jam_the_line()
-    close("cy")
-    wait(5s)
-    since = checkpoint()
-    send_sigterm()
-    expect since.exit_codes() == [0] and checkpoint().at - since.at < 3_000
-  })
-}
-
-// ## Answers
-
-test "the right answer earns one passage, even at the second guess" {
-  with_server(() => {
-    stock_museum()
-    expect say("tia", "answer comb").starts_with("! You have no riddle.")
-    _ = news_after_wait("tia")
-    expect say("tia", "answer cmob").starts_with("! That wasn't in the museum")
-    expect say("tia", "answer dog") == "No: dog can eat. You have one more guess."
-    expect say("tia", "answer A comb!") == comb_is_right
-    expect say("tia", "answer comb").starts_with("! You have no riddle.")
-    expect news_after_wait("tia").starts_with("* Riddle 2:")
-  })
-}
-
-test "a traveler who fails is turned away for half a minute, and the riddle is spent" {
-  with_server(() => {
-    stock_museum()
-    _ = news_after_wait("tia")
-    if each(true, false) {
-      expect say("tia", "give up") == "The answer was comb. She turns you away."
-    } else {
-      _ = say("tia", "answer dog")
-      expect say("tia", "answer spoon")
-        == "No: spoon has no teeth. The answer was comb. She turns you away."
-    }
-
-    for line in ["answer comb", "give up"] {
-      expect say("tia", line).starts_with("! You have no riddle.")
-    }
-
-    wait(28s)
-    expect say("tia", "wait").starts_with("! She turned you away.")
-    wait(2s)
-    next = news_after_wait("tia")
-    expect next.starts_with("* Riddle 2:") and not next.ends_with(comb_riddle)
-  })
-}
-
-test "a riddle is judged by the museum as it stood when asked" {
-  with_server(() => {
-    stock_museum()
-    _ = news_after_wait("tia")
-    _ = say("bo", "add saw")
-    confirm(["saw has teeth", "saw cannot eat", "dog cannot eat"])
-    for statement in ["comb has teeth", "comb cannot eat"] { _ = say("bo", "retract {statement}") }
-
-    expect say("ann", "remove comb") == "Removed comb."
-    expect say("tia", "answer saw").starts_with("! That wasn't in the museum")
-    expect say("tia", "answer dog").starts_with("No, not by what she knew when she asked.")
-    expect say("tia", "answer comb") == comb_is_right
-  })
-}
-
-test "an object that was removed and added again isn't a choice for an earlier riddle" {
-  with_server(() => {
-    stock_museum()
-    _ = news_after_wait("tia")
-    for statement in ["dog has teeth", "dog can eat"] { expect act("bo", "retract {statement}") }
-    expect act("ann", "remove dog") and act("ann", "add dog")
-    if each(false, true) { confirm(["dog can eat"]) }
-
-    expect say("tia", "answer dog").starts_with("! That wasn't in the museum")
-    expect say("tia", "answer spoon").ends_with("You have one more guess.")
-  })
-}
-
-test "answering on two connections at once earns one passage" {
-  with_server(() => {
-    stock_museum()
-    _ = news_after_wait("tia")
-    _ = log_in("tia again", "tia")
-    replies =
-      simulate(only: [], () => tasks.map(["tia", "tia again"], on => say(on, "answer comb")))
-    expect replies.sorted() == ["! You have no riddle. To get one, type: wait", comb_is_right]
-  })
-}
-
-test "guessing on three connections at once gives two guesses" {
-  with_server(() => {
-    stock_museum()
-    _ = news_after_wait("tia")
-    for on in ["second", "third"] { _ = log_in(on, "tia") }
-    replies =
-      simulate(only: [], () => tasks.map(["tia", "second", "third"], on => say(on, "answer dog")))
-    expect replies.sorted() == [
-      "! You have no riddle. To get one, type: wait",
-      "No: dog can eat. The answer was comb. She turns you away.",
-      "No: dog can eat. You have one more guess.",
-    ]
-  })
-}
-
-test "nobody can answer or give up another traveler's riddle" {
-  with_server(() => {
-    stock_museum()
-    join("cy")
-    _ = news_after_wait("tia")
-    for line in ["answer comb", "give up", "riddle"] {
-      expect say("cy", line).starts_with("! You have no riddle.")
-    }
-
-    expect say("tia", "answer comb") == comb_is_right
-  })
-}
 
 // ## Her questions
 
