@@ -5,31 +5,14 @@ The ball has 300 parts with the longest names. Each other object lacks one or a 
 riddle is about the ball. The arguments, if any, are the numbers of clues in a riddle, of travelers,
 and of riddles for each. With 3 190 100, it reads a history of 19,000 short ones.
 """
-import os
-import socket
-import subprocess
 import sys
 import time
 from concurrent.futures import ThreadPoolExecutor
 
+from harness import Player, Server
+
 CLUES, TRAVELERS, ROUNDS = map(int, sys.argv[1:] or [296, 3, 4])
-PORT = int(os.environ["PORT"])
 BALL = "b" * 40
-
-
-class Player:
-    def __init__(self, name):
-        self.socket = socket.create_connection(("127.0.0.1", PORT), timeout=120)
-        self.lines = self.socket.makefile("r")
-        self.ask(f"join {name} sand and stone", "Welcome")
-
-    def ask(self, typed, start):
-        self.socket.sendall(typed.encode() + b"\n")
-        for line in self.lines:
-            assert not line.startswith(("!", "* The sphinx needs")), line
-            if line.startswith(start):
-                return line
-        raise AssertionError(f"the connection closed before {start!r}")
 
 
 def stock():
@@ -56,10 +39,7 @@ def solve_riddles(number):
     return solved
 
 
-command = [os.environ["PROGRAM"], "--listen", f"127.0.0.1:{PORT}", "--data", "data"]
-server = subprocess.Popen(command, stdout=subprocess.PIPE)
-try:
-    assert server.stdout.readline().startswith(b"listening"), "the server didn't start"
+with Server():
     stock()
     with ThreadPoolExecutor(TRAVELERS) as pool:
         solved = sorted(sum(pool.map(solve_riddles, range(TRAVELERS)), []), reverse=True)
@@ -70,5 +50,3 @@ try:
         for _, line in solved[:10]:
             assert next(reader.lines) == line, line
         print(f"{typed}: {time.monotonic() - began:.4f} s", flush=True)
-finally:
-    server.kill()

@@ -4,13 +4,10 @@
 It has README.md's sample museum, Cy's open riddle with its credit given, and a kite with no facts
 that was added after that. This isn't a scene, since those can't check a real password's hash.
 """
-import os
 import shutil
-import socket
-import subprocess
 from pathlib import Path
 
-PORT = int(os.environ["PORT"])
+from harness import Server, connect
 
 TYPED = """\
 login cy sand and stone
@@ -43,13 +40,8 @@ Farewell.
 """
 
 shutil.copytree(Path(__file__).parent / "before-storeroom", "data")
-command = [os.environ["PROGRAM"], "--listen", f"127.0.0.1:{PORT}", "--data", "data"]
-server = subprocess.Popen(command, stdout=subprocess.PIPE)
-try:
-    assert server.stdout.readline().startswith(b"listening"), "the server didn't start"
-    connection = socket.create_connection(("127.0.0.1", PORT), timeout=60)
+with Server():
+    connection = connect()
     connection.sendall(TYPED.encode())
     heard = connection.makefile("r").read()
     assert heard.endswith(EXPECTED), heard
-finally:
-    server.kill()

@@ -4,51 +4,23 @@
 The test runner sets PROGRAM and PORT. The arguments, if any, are the numbers of objects, traits and
 travelers. Every riddle is checked against this script's own record of the facts.
 """
-import os
 import random
 import re
-import socket
-import subprocess
 import sys
 import time
 from concurrent.futures import ThreadPoolExecutor
+from functools import partial
+
+import harness
+
+Player = partial(harness.Player, line_end="\r\n")  # as telnet sends them
 
 OBJECTS, TRAITS, TRAVELERS = map(int, sys.argv[1:] or [60, 30, 50])
 ROUNDS = 5
-PORT = int(os.environ["PORT"])
 
 rng = random.Random(1)
 facts = [[rng.choice([True, False]) for _ in range(TRAITS)] for _ in range(OBJECTS)]
-servers = []
 solved = {}  # each riddle's answer and its line in the history, by its number
-
-
-def start():
-    command = [os.environ["PROGRAM"], "--listen", f"127.0.0.1:{PORT}", "--data", "data"]
-    servers.append(subprocess.Popen(command, stdout=subprocess.PIPE))
-    assert servers[-1].stdout.readline().startswith(b"listening"), "the server didn't start"
-
-
-class Player:
-    def __init__(self, name, command="join"):
-        self.socket = socket.create_connection(("127.0.0.1", PORT), timeout=120)
-        self.lines = self.socket.makefile("r")
-        self.send(f"{command} {name} sand and stone")
-        self.read_until("Welcome")
-
-    def send(self, line):
-        self.socket.sendall(line.encode() + b"\r\n")
-
-    def read_until(self, start):
-        for line in self.lines:
-            assert not line.startswith("!"), line
-            if line.startswith(start):
-                return line
-        raise AssertionError(f"the connection closed before {start!r}")
-
-    def ask(self, line, start):
-        self.send(line)
-        return self.read_until(start)
 
 
 def in_parallel(title, work, items):
@@ -117,8 +89,7 @@ def crowd(command):
     return travelers, [clues for each in heard for clues in each]
 
 
-try:
-    start()
+with harness.Server() as server:
     in_parallel("add", donate, range(0, OBJECTS, 100))
     visitor = Player("visitor")
     for line in ["museum", "notebook"]:
@@ -135,17 +106,13 @@ try:
         in_parallel(line, lambda _: visitor.ask(line, reply), [0])
     _, before = crowd("join")
 
-    servers[-1].kill()
-    servers[-1].wait()
-    in_parallel("restart", lambda _: start(), [0])
+    server.kill()
+    in_parallel("restart", lambda _: server.start(), [0])
     travelers, after = crowd("login")
     assert len(set(before + after)) == 2 * TRAVELERS * ROUNDS, "a riddle was asked twice"
     assert f"{2 * ROUNDS} passages" in travelers[0].ask("scores", "You have")
     for thing in [None, *range(OBJECTS)]:
         check_history(travelers[0], thing)
 
-    servers[-1].terminate()
-    assert servers[-1].wait(20) == 0, "the server didn't stop cleanly"
-finally:
-    for server in servers:
-        server.kill()
+    server.process.terminate()
+    assert server.process.wait(20) == 0, "the server didn't stop cleanly"
