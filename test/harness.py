@@ -6,6 +6,7 @@ import os
 import socket
 import subprocess
 
+PROGRAM = os.environ["PROGRAM"]
 PORT = int(os.environ["PORT"])
 
 # A script that heard one of these would wait in vain for the line that it wants.
@@ -23,7 +24,7 @@ class Server:
         self.kill()
 
     def start(self):
-        command = [os.environ["PROGRAM"], "--listen", f"127.0.0.1:{PORT}", "--data", "data"]
+        command = [PROGRAM, "--listen", f"127.0.0.1:{PORT}", "--data", "data"]
         self.process = subprocess.Popen(command, stdout=subprocess.PIPE)
         if not self.process.stdout.readline().startswith(b"listening"):
             self.kill()

@@ -187,3 +187,36 @@ test "however the clock moves, only a traveler who has just been turned away is 
     }
   })
 }
+
+test "if the clock is set back a little across midnight, riddles count toward the later date" {
+  with_server(() => {
+    stock_many_riddles()
+    solve_riddles("tia", 99)
+    midnight = server_time().round_up(24h)
+    set_clock(midnight + 10s)
+    expect act("ann", "add kite")
+    set_clock(midnight - 20s)
+    solve_riddles("tia", 2)
+
+    set_clock(midnight + 1h)
+    solve_riddles("tia", 98)
+    expect say("tia", "wait") == come_back_tomorrow
+  })
+}
+
+test "wait checks the day's limit by the clock, and after whether the traveler is already in line" {
+  with_server(() => {
+    stock_many_riddles()
+    solve_riddles("tia", 100)
+    for name in ["ann", "bo"] { expect hear(name).ends_with(credit_news(100)) }
+    expect act("ann", "add kite")
+    confirm(["kite can fly"])
+    midnight = server_time().round_up(24h)
+    set_clock(midnight + 10s)
+    expect news_after_wait("tia") == needs_material
+
+    set_clock(midnight - 20s)
+    expect say("tia", "wait") == "! You're already in line."
+    expect act("tia", "leave") and say("tia", "wait") == come_back_tomorrow
+  })
+}

@@ -238,3 +238,33 @@ test "the notebook lists two objects until a confirmed fact sets them apart" {
     expect say("ann", "notebook").starts_with("Her notebook is empty")
   })
 }
+
+test "look lists the confirmed facts first, and each group in the order is, can, has" {
+  with_server(() => {
+    stock_museum()
+    for fact in ["has a handle", "cannot fly", "is small"] {
+      expect act("ann", "vouch comb {fact}")
+    }
+
+    expect say("ann", "look comb") == """
+      comb, given by ann
+        Confirmed: comb cannot eat (2 for, 0 against).
+        Confirmed: comb has teeth (2 for, 0 against).
+        Unconfirmed: comb is small (1 for, 0 against, needs 1 more).
+        Unconfirmed: comb cannot fly (1 for, 0 against, needs 1 more).
+        Unconfirmed: comb has a handle (1 for, 0 against, needs 1 more).
+      """
+  })
+}
+
+test "an empty notebook says so at any page number" {
+  with_server(() => {
+    stock_museum()
+    for page in [2, 0] {
+      expect say("ann", "notebook {page}")
+        == "Her notebook is empty: there are no objects that she confuses."
+    }
+
+    expect say("ann", "notebook two") == "! Her notebook has no such page."
+  })
+}

@@ -75,3 +75,18 @@ test "contributors who end their riddles at once each get credit for both" {
     expect say("tia", "scores").starts_with("Solvers: ann 1\nContributors: ann 2, bo 2\n")
   })
 }
+
+test "scores names ten leaders, with ties in alphabetical order" {
+  with_server(() => {
+    stock_museum()
+    for n in 1..=10 {
+      join("p{n}")
+      expect act("p{n}", "vouch comb has teeth")
+    }
+
+    join("cy")
+    expect news_after_wait("cy") == "* Riddle 1: {comb_riddle}" and act("cy", "answer comb")
+    expect say("cy", "scores").lines()[1]
+      == "Contributors: ann 1, bo 1, p1 1, p10 1, p2 1, p3 1, p4 1, p5 1, p6 1, p7 1"
+  })
+}

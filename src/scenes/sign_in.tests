@@ -1,6 +1,6 @@
 // Joining, logging in, and what a connection may send.
 import tasks
-import server/scenarios { write_bytes }
+import server/scenarios { wait, write_bytes }
 import ./helpers { consult, hear, join, password, restart, say, with_server }
 
 with scenarios
@@ -62,5 +62,48 @@ test "when two join with one name at once, only one gets it" {
 
     expect replies.count(reply => reply.starts_with("Welcome")) == 1
     expect replies.count(reply => reply.starts_with("! That name is taken.")) == 1
+  })
+}
+
+test "before sign-in, an empty line repeats the instructions, and quit closes without a word" {
+  with_server(() => {
+    instructions = hear("di").lines()[1]
+    expect instructions.starts_with("Type: join") and say("di", "") == instructions
+    reply = write_bytes("di", "quit\n", 1s)
+    expect reply.bytes() == "" and reply.is_closed()
+  })
+}
+
+test "before sign-in, a line that's too long closes the connection, but such a password doesn't" {
+  with_server(() => {
+    expect consult("di", "join di {"x".repeat(249)}") == "! That password is too long."
+    expect say("di", "help").starts_with("Type: join")
+    reply = write_bytes("di", "{"x".repeat(258)}\n", 1s)
+    expect reply.bytes() == "! That line is too long.\n" and reply.is_closed()
+  })
+}
+
+test "after sign-in, a line may have 256 bytes, and a longer one is only refused" {
+  with_server(() => {
+    join("ann")
+    expect say("ann", "scores".pad_end(256)).starts_with("Solvers:")
+    expect say("ann", "scores".pad_end(257)) == "! That line is too long."
+    for line in ["museum please", "give"] {
+      expect say("ann", line) == "! She doesn't follow you. Type: help"
+    }
+  })
+}
+
+test "five minutes of silence closes a connection, unless it has signed in" {
+  with_server(() => {
+    join("ann")
+    _ = hear("stranger")
+    wait(5m - 5s)
+    expect hear("stranger") == ""
+    reply = write_bytes("stranger", "", 5s)
+    expect reply.bytes() == "! She has grown tired of your silence.\n" and reply.is_closed()
+
+    wait(1h)
+    expect say("ann", "museum").starts_with("The museum is empty.")
   })
 }
