@@ -125,11 +125,7 @@ pub fn State.guess(edit self, name: PlayerName, object: ObjectName, now: Moment)
 
   judgment = player.guess(object, now)
   @players.put(name, player)
-  if player.trial is none {
-    @give_credit(name)
-    @history.record(trial)
-  }
-
+  if player.trial is none { @end_trial(name, trial) }
   judgment
 }
 
@@ -141,11 +137,15 @@ pub fn State.give_up(edit self, name: PlayerName, now: Moment) {
   trial = player.open_trial()
   player.give_up(now)
   @players.put(name, player)
-  @give_credit(name)
+  @end_trial(name, trial)
+}
+
+// However the traveler's riddle has ended, its contributors are credited and it enters the history.
+fn State.end_trial(edit self, traveler: PlayerName, trial: Trial) {
+  @give_credit(traveler)
   @history.record(trial)
 }
 
-// Credits the contributors to the traveler's riddle, which has just ended.
 fn State.give_credit(edit self, traveler: PlayerName) {
   claim every name: PlayerName {
     players.is_credited(
