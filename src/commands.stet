@@ -1,4 +1,5 @@
-// The commands that write. Each edits a draft of the State, which is discarded if it's refused.
+// The commands that write, apart from those in waiting.stet. Each edits a draft of the State, which
+// is discarded if it's refused.
 import ./clues { Clue, Trait }
 import ./museum { Museum }
 import ./protocol { Readings, Statement }
@@ -6,18 +7,11 @@ import ./questions { Question }
 import ./refusal { Refusal }
 import ./riddles { Riddle }
 import ./state { State }
-import ./visits { VisitId }
 import ./wording
 import ./words { ObjectName, PlayerName }
 
 // Returns the reply.
-pub fn run(
-  edit state: State,
-  player: PlayerName,
-  visit: VisitId,
-  command: protocol.Command,
-  now: Moment,
-) -> Text {
+pub fn run(edit state: State, player: PlayerName, command: protocol.Command, now: Moment) -> Text {
   // Vouching or retracting changes the player's own voice on one fact that they named.
   claim if succeeds and command is :vouch(readings) {
     any it in readings {
@@ -167,19 +161,11 @@ pub fn run(
     state.players.row(player)?.turned_away_at == now
   }
 
-  // That keeps them out of line while the clock is within 30 s of it, and at no other time.
-  spec is_kept_out = (old state).players.row(player)?.turned_away_at is some(since)
-    and now - since < 30s
-    and since - now < 30s
-  claim if command is :wait and is_kept_out { fails }
-  claim if command is :wait and not is_kept_out { never fails Refusal.turned_away }
-
   // Credit is given once, as a riddle ends, to those who were noted when it was asked.
   claim state.settles_credit(old state, player)
 
-  // After the day's 100 riddles `wait` is refused, and nothing else is refused for that reason.
-  spec is_over_limit = command is :wait and (old state).tally.asked_today(player, now) >= 100
-  claim if is_over_limit { fails } else { never fails Refusal.too_many_riddles }
+  // The day's limit refuses none of these commands, and none changes a count.
+  claim never fails Refusal.too_many_riddles
   claim identical(state.tally, old state.tally)
 
   match command {
@@ -205,17 +191,6 @@ pub fn run(
       if fact.voices.is_empty() { return "Retracted." }
       "Retracted. {wording.fact(statement.object, statement.said.clue.about, fact)}"
     }
-    :wait => {
-      state.player(player).check_may_wait(now)
-      state.line.join(player, visit)
-      if state.tally.is_at_limit(player, now) { fail Refusal.too_many_riddles }
-      "You are number {state.line.size()} in line."
-    }
-    :leave => {
-      if not state.line.has(player, visit) { fail Refusal.not_waiting }
-      state.line.leave(player)
-      "You step out of the line."
-    }
     :answer(object) => answer(edit state, player, object, now)
     :give_up => {
       riddle = state.player(player).open_trial().riddle
@@ -229,7 +204,6 @@ pub fn run(
 pub fn answer_question(
   edit state: State,
   player: PlayerName,
-  visit: VisitId,
   question: Question,
   holds: Bool,
   now: Moment,
@@ -243,7 +217,7 @@ pub fn answer_question(
 
   if question.is_withdrawn(state.museum) { fail Refusal.no_question }
   statement = Statement { object: question.object, said: question.said(holds) }
-  run(edit state, player, visit, :vouch([statement]), now)
+  run(edit state, player, :vouch([statement]), now)
 }
 
 fn answer(edit state: State, player: PlayerName, object: ObjectName, now: Moment) -> Text {

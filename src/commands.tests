@@ -15,7 +15,7 @@ fn game_with(objects: [Text]) -> State {
 fn reply_to(edit state: State, player: PlayerName, typed: Str) -> Text {
   {
     :command(command) = protocol.parse(typed) else panic("not a command")
-    run(edit state, player, VisitId(0), command, now)
+    run(edit state, player, command, now)
   } catch refusal {
     "! {refusal.message}"
   }

@@ -6,7 +6,6 @@ import ./questions { Question }
 import ./refusal { Refusal }
 import ./state { change, database, State }
 import ./survey { Skips }
-import ./visits { VisitId }
 import ./words { ObjectName, PlayerName }
 
 pub type Interview {
@@ -27,10 +26,10 @@ pub fn Interview.begin(edit self, named: ObjectName?) -> Text {
   @ask_next(state)
 }
 
-pub fn Interview.answer(edit self, visit: VisitId, holds: Bool) -> Text {
+pub fn Interview.answer(edit self, holds: Bool) -> Text {
   question = @asked else fail Refusal.no_question
   noted = change((state, now) => {
-    commands.answer_question(edit state, @player, visit, question, holds, now)
+    commands.answer_question(edit state, @player, question, holds, now)
   })
 
   "{noted}\n{@ask_next(database.state())}"

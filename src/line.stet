@@ -1,7 +1,6 @@
 // The travelers who are waiting at the gate. It isn't saved, since a restart disconnects them all.
 import server/store
-import ./refusal { Refusal }
-import ./visits { VisitId }
+import ./visits { Visit, VisitId }
 import ./words { PlayerName }
 
 // A place is cleared just after its visit ends, or once the disk allows. Until then it's no place
@@ -27,27 +26,24 @@ fn Line.last_place(self) -> Place? {
   @places.all_by(it => it.ticket).reversed().limit(1).values().first()
 }
 
-pub fn Line.has(self, player: PlayerName, visit: VisitId) -> Bool {
-  @places.get(player)?.visit == visit
+pub fn Line.has(self, visit: Visit) -> Bool { @places.get(visit.player)?.visit == visit.id }
+
+// Puts the visitor last, in place of anything that's left from an earlier visit.
+pub fn Line.join(edit self, visit: Visit) {
+  @places.put(visit.player, Place { ticket: (@last_place()?.ticket else 0) + 1, visit: visit.id })
 }
 
-pub fn Line.join(edit self, player: PlayerName, visit: VisitId) {
-  if @has(player, visit) { fail Refusal.already_waiting }
-  @places.put(player, Place { ticket: (@last_place()?.ticket else 0) + 1, visit })
+// Clears this visit's place, if it has one.
+pub fn Line.leave(edit self, visit: Visit) {
+  if @has(visit) { @remove(visit.player) }
 }
 
-pub fn Line.leave(edit self, player: PlayerName) {
-  if not @places.has(player) { fail Refusal.not_waiting }
-  @places.remove(player)
-}
-
-pub fn Line.end_visit(edit self, player: PlayerName, visit: VisitId) {
-  if @has(player, visit) { @places.remove(player) }
-}
+// Clears the player's place, whichever visit it's from.
+pub fn Line.remove(edit self, player: PlayerName) { @places.remove(player) }
 
 // Whether the player has been told that the sphinx ran out of riddles while they waited.
-pub fn Line.is_stalled(self, player: PlayerName, visit: VisitId) -> Bool {
-  @has(player, visit) and @places.get(player)?.is_stalled == true
+pub fn Line.is_stalled(self, visit: Visit) -> Bool {
+  @has(visit) and @places.get(visit.player)?.is_stalled == true
 }
 
 // Whether anyone has joined the line since the last `announce_stall`.
@@ -61,12 +57,13 @@ pub fn Line.announce_stall(edit self) {
 
 test "the line is in order of arrival" {
   var line = Line()
-  for player in ["cy", "ann", "bo"] { line.join(player, VisitId(0)) }
-  line.leave("cy")
-  line.join("cy", VisitId(0))
+  for player in ["cy", "ann", "bo"] { line.join(Visit { player, id: VisitId(0) }) }
+  cy = Visit { player: "cy", id: VisitId(0) }
+  line.leave(cy)
+  line.join(cy)
   for player in ["ann", "bo", "cy"] {
     expect line.first() == player
-    line.leave(player)
+    line.remove(player)
   }
 
   expect line.first() is none

@@ -1,6 +1,6 @@
 // What a player is told without asking.
 import ./state { State }
-import ./visits { VisitId }
+import ./visits { Visit }
 import ./words { PlayerName }
 
 // A connection keeps the last News that it saw, and reports the difference. So a client that falls
@@ -13,23 +13,23 @@ pub fn at_sign_in(state: State, name: PlayerName) -> News {
   News { credit: state.player(name).credit }
 }
 
-pub fn latest(state: State, name: PlayerName, visit: VisitId) -> News {
-  player = state.player(name)
+pub fn latest(state: State, visit: Visit) -> News {
+  player = state.player(visit.player)
   News {
     riddle_number: player.trial?.number,
-    is_stalled: state.line.is_stalled(name, visit),
+    is_stalled: state.line.is_stalled(visit),
     credit: player.credit,
   }
 }
 
 // Returns whole lines, or nothing.
-pub fn report(state: State, name: PlayerName, visit: VisitId, seen: News) -> Text {
+pub fn report(state: State, visit: Visit, seen: News) -> Text {
   // A riddle that this connection hasn't heard is told whole, and it's the player's own.
-  claim if state.trial_of(name) is some(trial) and trial.number != seen.riddle_number {
+  claim if state.trial_of(visit.player) is some(trial) and trial.number != seen.riddle_number {
     any at: Size { appears_at(result, "* " + trial.as_told() + "\n", at) }
   }
 
-  player = state.player(name)
+  player = state.player(visit.player)
   var text = ""
   if player.credit > seen.credit {
     text.add("* She has put your material in a riddle. Your credit is {player.credit}.\n")
@@ -39,7 +39,7 @@ pub fn report(state: State, name: PlayerName, visit: VisitId, seen: News) -> Tex
     text.add("* {trial.text()}\n")
   }
 
-  if state.line.is_stalled(name, visit) and not seen.is_stalled {
+  if state.line.is_stalled(visit) and not seen.is_stalled {
     text.add("* The sphinx needs material. You keep your place. To help her, type: question\n")
   }
 

@@ -6,6 +6,7 @@ import ./words { ObjectName }
 pub type Request =
   | query(Query)
   | command(Command)
+  | waiting(WaitingCommand)
   | question(ObjectName?)
   | yes_or_no(Bool)
   | skip
@@ -27,10 +28,10 @@ pub type Command =
   | remove(ObjectName)
   | vouch(Readings)
   | retract(Readings)
-  | wait
-  | leave
   | answer(ObjectName)
   | give_up
+
+pub type WaitingCommand = wait | leave
 
 pub data Statement {
   object: ObjectName,
@@ -85,8 +86,8 @@ pub fn parse(line: [u8]) -> Request {
     "notebook" => :query(:notebook(rest.join(" ").to_int() else fail Refusal.no_such_page))
     "history" if rest.is_empty() => :query(:history(none))
     "history" => :query(:history(parse_object(rest)))
-    "wait" if rest.is_empty() => :command(:wait)
-    "leave" if rest.is_empty() => :command(:leave)
+    "wait" if rest.is_empty() => :waiting(:wait)
+    "leave" if rest.is_empty() => :waiting(:leave)
     "riddle" if rest.is_empty() => :query(:riddle)
     "answer" => :command(:answer(parse_object(rest)))
     "give" if rest is ["up"] => :command(:give_up)

@@ -1,6 +1,6 @@
 import system { FakeDisk }
 import server/saved_state
-import ./visits { VisitId }
+import ./visits { visit_of }
 import ./worlds
 
 with Fs, Disk, FileInfo, FileControl = FakeDisk.new()
@@ -9,7 +9,7 @@ with Fs, Disk, FileInfo, FileControl = FakeDisk.new()
 fn open_the_gate() -> Frozen<State> {
   change((state, _) => {
     worlds.stock(edit state.museum, worlds.drawn(["yn", "yy", "nn"]))
-    state.line.join("ann", VisitId(0))
+    state.line.join(visit_of("ann"))
   })
 
   database.state()
@@ -34,7 +34,7 @@ test "when a search runs out of steps, she tries harder, unless the museum has c
 test "she doesn't try harder once nobody is waiting" {
   with saved_state.Store = database.open_in("data", saved_state.Options {}) {
     snapshot = open_the_gate()
-    change((state, _) => state.line.leave("ann"))
+    change((state, _) => state.line.leave(visit_of("ann")))
     expect think(snapshot, 1) is :needs_effort
   }
 }
@@ -42,12 +42,12 @@ test "she doesn't try harder once nobody is waiting" {
 test "whoever comes and goes, she tries harder exactly while someone is in line" {
   with saved_state.Store = database.open_in("data", saved_state.Options {}) {
     snapshot = open_the_gate()
-    change((state, _) => state.line.join("bo", VisitId(0)))
+    change((state, _) => state.line.join(visit_of("bo")))
     var is_anyone_left = false
     for name in ["ann", "bo"] {
       match each(0..3) {
-        0 => change((state, _) => state.line.leave(name))
-        1 => change((state, _) => state.line.end_visit(name, VisitId(0)))
+        0 => change((state, _) => state.line.remove(name))
+        1 => change((state, _) => state.line.leave(visit_of(name)))
         else => is_anyone_left = true
       }
     }

@@ -62,3 +62,7 @@ pub spec fn State.trial_of(self, name: PlayerName) -> Trial? { @players.row(name
 pub spec fn State.passages_of(self, name: PlayerName) -> Int { @players.row(name)?.passages else 0 }
 
 pub spec fn State.credit_of(self, name: PlayerName) -> Int { @players.row(name)?.credit else 0 }
+
+pub spec fn State.differs_only_in_line(self, before: State) -> Bool {
+  identical(self, State { ..before, line: @line })
+}

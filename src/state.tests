@@ -5,11 +5,11 @@ import ./news
 import ./protocol
 import ./queries
 import ./questions
-import ./visits { VisitId }
+import ./visits { visit_of }
+import ./waiting
 import ./worlds
 
 const now = Moment.epoch()
-const visit = VisitId(0)
 
 fn riddle(answer: Int, hints: [worlds.Hint]) -> Riddle { worlds.riddle_of(answer, hints) }
 
@@ -22,7 +22,7 @@ fn new_game(world: worlds.World, traveler: PlayerName) -> State {
     for witness in 0..3 { state.add_player("witness-{column}-{witness}", "hash") }
   }
 
-  state.line.join(traveler, visit)
+  state.line.join(visit_of(traveler))
   state
 }
 
@@ -31,7 +31,7 @@ fn game() -> State {
   var state = new_game(worlds.drawn(["yn", "yy", "nn"]), "ann")
   expect state.ask(riddle(0, [(0, :yes), (1, :no)]), now)
   expect state.guess("ann", worlds.name_of(0), now) is :passed
-  state.line.join("ann", visit)
+  state.line.join(visit_of("ann"))
   state
 }
 
@@ -203,10 +203,11 @@ fn told(state: State, player: PlayerName, typed: Str) -> Text {
   var draft = copy state
   reply = match protocol.parse(typed) {
     :query(query) => queries.run(draft, player, query)
-    :command(command) => commands.run(edit draft, player, visit, command, now)
+    :command(command) => commands.run(edit draft, player, command, now)
+    :waiting(command) => waiting.run(edit draft, visit_of(player), command, now)
     :question(named) => questions.text(questions.choose(draft.museum, player, named, Map()))
     :yes_or_no(holds) => if questions.choose(draft.museum, player, none, Map()) is some(question) {
-      commands.answer_question(edit draft, player, visit, question, holds, now)
+      commands.answer_question(edit draft, player, question, holds, now)
     } else {
       ""
     }
@@ -215,7 +216,7 @@ fn told(state: State, player: PlayerName, typed: Str) -> Text {
     "! {refusal.message}"
   }
 
-  "{reply}\n{news.report(draft, player, visit, news.News { credit: 0 })}"
+  "{reply}\n{news.report(draft, visit_of(player), news.News { credit: 0 })}"
 }
 
 const lines_to_try: List<Text> = [

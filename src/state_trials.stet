@@ -66,7 +66,7 @@ pub fn State.ask(edit self, riddle: Riddle, now: Moment) -> Bool {
   // `wait` refuses such a traveler, but the clock may have been set back to a day that they used
   // up.
   if @tally.is_at_limit(name, now) {
-    @line.leave(name) catch _ { panic("the first traveler is in line") }
+    @line.remove(name)
     return false
   }
 
@@ -85,7 +85,7 @@ pub fn State.ask(edit self, riddle: Riddle, now: Moment) -> Bool {
   @players.put(name, player)
   @credit_due.put(name, riddles.contributors(@museum, riddle))
   @tally.count_riddle(name, now)
-  @line.leave(name) catch _ { panic("the first traveler is in line") }
+  @line.remove(name)
   true
 }
 
