@@ -11,7 +11,12 @@ import ./wording
 import ./words { ObjectName, PlayerName }
 
 // Returns the reply.
-pub fn run(edit state: State, player: PlayerName, command: protocol.Command, now: Moment) -> Text {
+pub fn run(
+  edit state: State,
+  player: PlayerName,
+  command: protocol.Command,
+  clock_time: Moment,
+) -> Text {
   // Vouching or retracting changes the player's own voice on one fact that they named.
   claim if succeeds and command is :vouch(readings) {
     any it in readings {
@@ -158,7 +163,7 @@ pub fn run(edit state: State, player: PlayerName, command: protocol.Command, now
   claim if (old state).trial_of(player) is not none
       and state.trial_of(player) is none
       and state.passages_of(player) == (old state).passages_of(player) {
-    state.players.row(player)?.turned_away_at == now
+    state.players.row(player)?.turned_away_at == clock_time
   }
 
   // Credit is given once, as a riddle ends, to those who were noted when it was asked.
@@ -170,11 +175,11 @@ pub fn run(edit state: State, player: PlayerName, command: protocol.Command, now
 
   match command {
     :add(object) => {
-      state.museum.add(object, player, now)
+      state.museum.add(object, player, clock_time)
       "Added {object} to the storeroom. It enters the museum when a fact about it is confirmed."
     }
     :remove(object) => {
-      state.museum.remove(object, player, now)
+      state.museum.remove(object, player, clock_time)
       "Removed {object}."
     }
     :vouch(readings) => {
@@ -191,10 +196,10 @@ pub fn run(edit state: State, player: PlayerName, command: protocol.Command, now
       if fact.voices.is_empty() { return "Retracted." }
       "Retracted. {wording.fact(statement.object, statement.said.clue.about, fact)}"
     }
-    :answer(object) => answer(edit state, player, object, now)
+    :answer(object) => answer(edit state, player, object, clock_time)
     :give_up => {
       riddle = state.player(player).open_trial().riddle
-      state.give_up(player, now)
+      state.give_up(player, clock_time)
       dismissal(riddle)
     }
   }
@@ -206,7 +211,7 @@ pub fn answer_question(
   player: PlayerName,
   question: Question,
   holds: Bool,
-  now: Moment,
+  clock_time: Moment,
 ) -> Text {
   // It changes the player's own voice on the fact and object that they were shown, and no other.
   claim if succeeds {
@@ -217,12 +222,12 @@ pub fn answer_question(
 
   if question.is_withdrawn(state.museum) { fail Refusal.no_question }
   statement = Statement { object: question.object, said: question.said(holds) }
-  run(edit state, player, :vouch([statement]), now)
+  run(edit state, player, :vouch([statement]), clock_time)
 }
 
-fn answer(edit state: State, player: PlayerName, object: ObjectName, now: Moment) -> Text {
+fn answer(edit state: State, player: PlayerName, object: ObjectName, clock_time: Moment) -> Text {
   riddle = state.player(player).open_trial().riddle
-  match state.guess(player, object, now) {
+  match state.guess(player, object, clock_time) {
     :passed => {
       passages = state.player(player).passages.with_noun("passage", "passages")
       "Yes, {object}. The gate swings open, and you enter the city. You have earned {passages}."

@@ -4,7 +4,7 @@ import server/listener
 import ./commands
 import ./questions { Question }
 import ./refusal { Refusal }
-import ./state { change, database, State }
+import ./state { change_by_clock, database, State }
 import ./survey { Skips }
 import ./words { ObjectName, PlayerName }
 
@@ -28,8 +28,8 @@ pub fn Interview.begin(edit self, named: ObjectName?) -> Text {
 
 pub fn Interview.answer(edit self, holds: Bool) -> Text {
   question = @asked else fail Refusal.no_question
-  noted = change((state, now) => {
-    commands.answer_question(edit state, @player, question, holds, now)
+  noted = change_by_clock((state, clock_time) => {
+    commands.answer_question(edit state, @player, question, holds, clock_time)
   })
 
   "{noted}\n{@ask_next(database.state())}"

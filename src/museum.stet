@@ -58,10 +58,10 @@ pub fn has_right_revision(before: Museum, after: Museum) -> Bool {
   after.revision >= before.revision
     and after.facts.all_changes(
       before.facts,
-      (_, was, now) => has_risen or was?.verdict() == now?.verdict(),
+      (_, was, became) => has_risen or was?.verdict() == became?.verdict(),
     )
-    and after.objects.all_changes(before.objects, (_, was, now) => {
-      if now?.first_revision is some(first) {
+    and after.objects.all_changes(before.objects, (_, was, became) => {
+      if became?.first_revision is some(first) {
         before.revision < first <= after.revision
       } else {
         has_risen or was?.first_revision is none
@@ -97,19 +97,19 @@ pub fn Museum.names_in_storeroom(self) -> List<ObjectName> {
 pub fn shows_all_described(before: Museum, after: Museum) -> Bool {
   after.facts.all_changes(
     before.facts,
-    (key, was, now) => after.shows(key.0)
-      or now?.verdict() is none
-      or now?.verdict() == was?.verdict(),
+    (key, was, became) => after.shows(key.0)
+      or became?.verdict() is none
+      or became?.verdict() == was?.verdict(),
   )
-    and after.objects.all_changes(before.objects, (name, _, now) => {
+    and after.objects.all_changes(before.objects, (name, _, became) => {
       after.shows(name)
         or not before.shows(name)
-        or (now is none and after.facts.count_under(name) == 0)
+        or (became is none and after.facts.count_under(name) == 0)
     })
 }
 
 // Puts a new object in the storeroom.
-pub fn Museum.add(edit self, name: ObjectName, donor: PlayerName, now: Moment) {
+pub fn Museum.add(edit self, name: ObjectName, donor: PlayerName, clock_time: Moment) {
   claim @has_same_material(old self) and @is_revised_from(old self)
   claim has_right_revision(old self, self)
 
@@ -130,7 +130,7 @@ pub fn Museum.add(edit self, name: ObjectName, donor: PlayerName, now: Moment) {
   @last_number += 1
   @objects.insert(name, Exhibit {
     donor,
-    added_at: now,
+    added_at: clock_time,
     first_revision: none,
     number: @last_number,
   })
@@ -148,7 +148,7 @@ pub fn Museum.has_kept(self, name: ObjectName, since: Int) -> Bool {
 
 // An object on show that has lost its confirmed facts might fit any riddle, so it would silence the
 // sphinx for good if it couldn't be removed.
-pub fn Museum.remove(edit self, name: ObjectName, player: PlayerName, now: Moment) {
+pub fn Museum.remove(edit self, name: ObjectName, player: PlayerName, clock_time: Moment) {
   claim @is_revised_from(old self)
   claim has_right_revision(old self, self)
 
@@ -185,7 +185,9 @@ pub fn Museum.remove(edit self, name: ObjectName, player: PlayerName, now: Momen
   claim succeeds
     == (is_blank
       and old @objects.row(name) is some(given)
-      and (given.donor == player or now - given.added_at >= 10m or given.added_at - now >= 10m))
+      and (given.donor == player
+        or clock_time - given.added_at >= 10m
+        or given.added_at - clock_time >= 10m))
 
   exhibit = @objects.get(name) else fail Refusal.no_such_object
   label = @facts_about(name)
@@ -196,7 +198,7 @@ pub fn Museum.remove(edit self, name: ObjectName, player: PlayerName, now: Momen
     fail Refusal.others_agree
   }
 
-  if player != exhibit.donor and (now - exhibit.added_at).abs() < time_to_describe {
+  if player != exhibit.donor and (clock_time - exhibit.added_at).abs() < time_to_describe {
     fail Refusal.object_too_new
   }
 

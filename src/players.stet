@@ -70,14 +70,15 @@ pub fn Player.secret_hash(self) -> Text { @password_hash }
 
 pub fn Player.open_trial(self) -> Trial { @trial else fail Refusal.no_riddle }
 
-pub fn Player.check_may_wait(self, now: Moment) {
+pub fn Player.check_may_wait(self, clock_time: Moment) {
   // The delay holds just while the clock is less than 30 s from when it began, either way.
-  spec is_kept_out = @turned_away_at is some(since) and now - since < 30s and since - now < 30s
+  spec is_kept_out =
+    @turned_away_at is some(since) and clock_time - since < 30s and since - clock_time < 30s
   claim succeeds == (@trial is none and not is_kept_out)
   claim if not is_kept_out { never fails Refusal.turned_away }
 
   if @trial is not none { fail Refusal.riddle_unanswered }
-  if @turned_away_at is some(then) and (now - then).abs() < time_turned_away {
+  if @turned_away_at is some(then) and (clock_time - then).abs() < time_turned_away {
     fail Refusal.turned_away
   }
 }
@@ -89,7 +90,7 @@ pub fn Player.begin_trial(edit self, trial: Trial) {
   @trial = trial
 }
 
-pub fn Player.guess(edit self, object: ObjectName, now: Moment) -> Judgment {
+pub fn Player.guess(edit self, object: ObjectName, clock_time: Moment) -> Judgment {
   claim succeeds == (old @trial is not none)
 
   // The answer earns one passage, and nothing else earns any.
@@ -113,7 +114,7 @@ pub fn Player.guess(edit self, object: ObjectName, now: Moment) -> Judgment {
   }
 
   if trial.is_last_guess {
-    @give_up(now)
+    @give_up(clock_time)
     return :turned_away
   }
 
@@ -121,9 +122,9 @@ pub fn Player.guess(edit self, object: ObjectName, now: Moment) -> Judgment {
   :try_again
 }
 
-pub fn Player.give_up(edit self, now: Moment) {
+pub fn Player.give_up(edit self, clock_time: Moment) {
   @trial = none
-  @turned_away_at = now
+  @turned_away_at = clock_time
 }
 
 pub fn Player.add_credit(edit self) { @credit += 1 }
@@ -131,9 +132,9 @@ pub fn Player.add_credit(edit self) { @credit += 1 }
 // The player has this much more credit than before, and nothing else about them has changed.
 pub spec fn is_credited(before: Player?, after: Player?, amount: Int) -> Bool {
   was = before else return after is none and amount == 0
-  after is some(now)
-    and now.credit == was.credit + amount
-    and now == Player { ..was, credit: now.credit }
+  after is some(became)
+    and became.credit == was.credit + amount
+    and became == Player { ..was, credit: became.credit }
 }
 
 // ## Rules for every saved change
@@ -141,38 +142,38 @@ pub spec fn is_credited(before: Player?, after: Player?, amount: Int) -> Bool {
 
 pub fn keeps_earnings(before: Player?, after: Player?) -> Bool {
   was = before else return true
-  after is some(now) and now.passages >= was.passages and now.credit >= was.credit
+  after is some(became) and became.passages >= was.passages and became.credit >= was.credit
 }
 
 // Passages rise by one at most, as a riddle ends, and never for someone who's being turned away.
 pub fn earns_passage_by_riddle(before: Player?, after: Player?) -> Bool {
-  now = after else return true
-  was = before else return now.passages == 0
-  now.passages <= was.passages
-    or (now.passages - 1 == was.passages
+  became = after else return true
+  was = before else return became.passages == 0
+  became.passages <= was.passages
+    or (became.passages - 1 == was.passages
       and was.trial is not none
-      and now.trial is none
-      and now.turned_away_at == was.turned_away_at)
+      and became.trial is none
+      and became.turned_away_at == was.turned_away_at)
 }
 
 // An open riddle can only lose a guess, or end with a passage or with being turned away.
 pub fn keeps_open_riddle(before: Player?, after: Player?) -> Bool {
   was = before else return true
   open = was.trial else return true
-  now = after else return false
-  if now.trial is some(kept) {
+  became = after else return false
+  if became.trial is some(kept) {
     kept == open or kept == Trial { ..open, is_last_guess: true }
   } else {
-    now.passages > was.passages or now.turned_away_at is not none
+    became.passages > was.passages or became.turned_away_at is not none
   }
 }
 
 // The harm to rule out: a solver is kept out of line. A passage ends any delay, and one only begins
 // as a riddle ends without a passage.
 pub spec fn spares_solvers(before: Player?, after: Player?) -> Bool {
-  now = after else return true
-  since = now.turned_away_at else return true
+  became = after else return true
+  since = became.turned_away_at else return true
   was = before else return false
-  now.passages == was.passages
-    and (was.turned_away_at == since or (was.trial is not none and now.trial is none))
+  became.passages == was.passages
+    and (was.turned_away_at == since or (was.trial is not none and became.trial is none))
 }

@@ -9,7 +9,7 @@ import ./news { News }
 import ./protocol
 import ./queries
 import ./refusal { Refusal }
-import ./state { change, database }
+import ./state { change, change_by_clock, database }
 import ./visits { SessionId, Visit, Visits }
 import ./waiting
 import ./words { PlayerName }
@@ -27,7 +27,7 @@ fn sign_out(visit: Visit, id: SessionId) {
 
   var has_logged = false
   loop {
-    change((state, _) => state.line.leave(visit)) catch e {
+    change(state => state.line.leave(visit)) catch e {
       if not has_logged {
         Log.line("can't take {visit.player} out of the line yet: {e}")
       }
@@ -93,16 +93,12 @@ fn send_news(edit connection: listener.Connection, visit: Visit, edit seen: News
   connection.send(text)
 }
 
-// Delays go by the clock itself, since a change's own time stands still if the clock is set back by
-// up to a minute.
 fn run_command(player: PlayerName, command: protocol.Command) -> Text {
-  now = Clock.now()
-  change((state, _) => commands.run(edit state, player, command, now))
+  change_by_clock((state, clock_time) => commands.run(edit state, player, command, clock_time))
 }
 
 fn run_waiting_command(visit: Visit, command: protocol.WaitingCommand) -> Text {
-  now = Clock.now()
-  change((state, _) => waiting.run(edit state, visit, command, now))
+  change_by_clock((state, clock_time) => waiting.run(edit state, visit, command, clock_time))
 }
 
 // The notebook of a large museum takes a while, so other players are served meanwhile.

@@ -60,7 +60,7 @@ fn join(connection: listener.Connection, typed_name: Str, password: Str) -> Play
     fail Refusal.bad_password
   }
 
-  change((state, _) => state.add_player(name, hash))
+  change(state => state.add_player(name, hash))
   name
 }
 

@@ -3,7 +3,7 @@
 import cores
 import tasks
 import ./compose
-import ./state { change, database, State }
+import ./state { change, change_by_store_time, database, State }
 
 // Runs in the background until it's canceled.
 pub fn keep_the_gate() {
@@ -30,7 +30,8 @@ fn take_turn(stumped_at: Int?) -> Int? {
   if revision != stumped_at {
     match think(snapshot, compose.usual_effort) {
       :found(riddle) => {
-        _ = change((state, now) => state.ask(riddle, now))  // If it's stale, she starts again.
+        // If it's stale, she starts again.
+        _ = change_by_store_time((state, store_time) => state.ask(riddle, store_time))
         return none
       }
       :needs_effort => return none
@@ -38,7 +39,7 @@ fn take_turn(stumped_at: Int?) -> Int? {
     }
   }
 
-  change((state, _) => if state.museum.revision == revision { state.line.announce_stall() })
+  change(state => if state.museum.revision == revision { state.line.announce_stall() })
   revision
 }
 

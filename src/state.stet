@@ -39,14 +39,6 @@ pub fn State.new() -> State { State {} }
 
 pub const database = saved_state.Database<State>.new()
 
-// Runs `apply` on a draft of the State and the time, and waits until its edits are on disk. If it
-// fails, they're discarded.
-pub fn change<T: Copy + Owned>(
-  apply: pure fn(edit State, Moment) -> T fails Refusal uses nothing,
-) -> T {
-  database.change(rules.no_caller(), (state, tx) => apply(edit state, tx.now))
-}
-
 pub fn State.add_player(edit self, name: PlayerName, password_hash: Str) {
   if @players.has(name) { fail Refusal.name_taken }
   if @players.size() >= max_players { fail Refusal.too_many_players }
@@ -65,4 +57,32 @@ pub spec fn State.credit_of(self, name: PlayerName) -> Int { @players.row(name)?
 
 pub spec fn State.differs_only_in_line(self, before: State) -> Bool {
   identical(self, State { ..before, line: @line })
+}
+
+// ## Changes, and the two times that one can go by
+// The times differ when the clock is set back by up to a minute. The store's time then stands still
+// until the clock has caught up.
+
+// Runs `apply` on a draft of the State, and waits until its edits are on disk. If it fails, they're
+// discarded.
+pub fn change<T: Copy + Owned>(apply: pure fn(edit State) -> T fails Refusal uses nothing) -> T {
+  database.change(rules.no_caller(), (state, _) => apply(edit state))
+}
+
+// All that a player types goes by the clock, since a time that stands still would stretch the 30 s
+// out of line and an object's first ten minutes. That includes `wait`'s check of the day's limit.
+pub fn change_by_clock<T: Copy + Owned>(
+  apply: pure fn(edit State, Moment) -> T fails Refusal uses nothing,
+) -> T {
+  clock_time = Clock.now()
+  change(state => apply(edit state, clock_time))
+}
+
+// A riddle is counted by the store's time, since that's the only one that `State.rules` can check
+// the count against. So if the clock steps back across midnight, `wait` looks at the earlier date's
+// count, and the riddle goes on the later date's.
+pub fn change_by_store_time<T: Copy + Owned>(
+  apply: pure fn(edit State, Moment) -> T fails Refusal uses nothing,
+) -> T {
+  database.change(rules.no_caller(), (state, tx) => apply(edit state, tx.now))
 }

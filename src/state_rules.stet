@@ -103,8 +103,8 @@ fn is_properly_asked(before: State, after: State, riddle: Riddle) -> Bool {
 
 // Two travelers who were given one riddle in the same change would both pass `asks_sound_riddles`.
 fn asks_in_turn(before: State, after: State) -> Bool {
-  after.players.all_changes(before.players, (name, was, now) => {
-    if was?.trial is none and now?.trial is some(trial) {
+  after.players.all_changes(before.players, (name, was, became) => {
+    if was?.trial is none and became?.trial is some(trial) {
       begins_properly(before, after, name, trial)
     } else {
       true
@@ -130,8 +130,8 @@ fn recites_truly(before: State, after: State) -> Bool {
 
 fn counts_riddles(before: State, after: State, store_time: Moment) -> Bool {
   tally.never_falls(before.tally, after.tally)
-    and after.players.all_changes(before.players, (name, was, now) => {
-      if was?.trial is none and now?.trial is not none {
+    and after.players.all_changes(before.players, (name, was, became) => {
+      if was?.trial is none and became?.trial is not none {
         before.tally.asked_today(name, store_time)
           < after.tally.asked_today(name, store_time)
           <= 100
@@ -145,7 +145,7 @@ fn counts_riddles(before: State, after: State, store_time: Moment) -> Bool {
 
 // Whether the rule holds of each player whose record has changed.
 inline fn every_player(before: State, after: State, rule: fn(Player?, Player?) -> Bool) -> Bool {
-  after.players.all_changes(before.players, (_, was, now) => rule(was, now))
+  after.players.all_changes(before.players, (_, was, became) => rule(was, became))
 }
 
 // ## The history
@@ -155,8 +155,12 @@ fn keeps_history(before: State, after: State) -> Bool {
 }
 
 fn records_endings(before: State, after: State) -> Bool {
-  after.players.all_changes(before.players, (_, was, now) => {
-    if was?.trial is some(trial) and now?.trial is none { after.history.has(trial) } else { true }
+  after.players.all_changes(before.players, (_, was, became) => {
+    if was?.trial is some(trial) and became?.trial is none {
+      after.history.has(trial)
+    } else {
+      true
+    }
   })
 }
 

@@ -4,11 +4,11 @@ part of state
 // Asks the first traveler in line this riddle, and notes its contributors. Returns false, and
 // changes nothing, if nobody is waiting, or if the riddle has been asked or isn't fair in the
 // museum as it is now. A traveler who has had the day's riddles loses their place instead.
-pub fn State.ask(edit self, riddle: Riddle, now: Moment) -> Bool {
+pub fn State.ask(edit self, riddle: Riddle, store_time: Moment) -> Bool {
   spec first = old @line.first()
   claim result
     == (first is some(name)
-      and (old @tally).asked_today(name, now) < 100
+      and (old @tally).asked_today(name, store_time) < 100
       and riddles.meets_the_rules(old @museum, riddle)
       and not (old @archive).has(riddle))
   claim if result {
@@ -57,15 +57,15 @@ pub fn State.ask(edit self, riddle: Riddle, now: Moment) -> Bool {
 
   // It counts once, for its own traveler, on the day when it's asked.
   claim every other: PlayerName, then: Moment {
-    spec is_counted = result and first == other and time.date(then) == time.date(now)
+    spec is_counted = result and first == other and time.date(then) == time.date(store_time)
     @tally.asked_today(other, then) == (old @tally).asked_today(other, then) + Int(is_counted)
   }
 
   name = @line.first() else return false
 
-  // `wait` refuses such a traveler, but the clock may have been set back to a day that they used
-  // up.
-  if @tally.is_at_limit(name, now) {
+  // `wait` refuses such a traveler, but it went by the clock, which may also have been set back
+  // since to a day that they used up.
+  if @tally.is_at_limit(name, store_time) {
     @line.remove(name)
     return false
   }
@@ -84,14 +84,19 @@ pub fn State.ask(edit self, riddle: Riddle, now: Moment) -> Bool {
 
   @players.put(name, player)
   @credit_due.put(name, riddles.contributors(@museum, riddle))
-  @tally.count_riddle(name, now)
+  @tally.count_riddle(name, store_time)
   @line.remove(name)
   true
 }
 
 // A guess is judged by the museum as it stood when the riddle was asked. A typo or a newer object
 // is refused, and doesn't use up a guess.
-pub fn State.guess(edit self, name: PlayerName, object: ObjectName, now: Moment) -> Judgment {
+pub fn State.guess(
+  edit self,
+  name: PlayerName,
+  object: ObjectName,
+  clock_time: Moment,
+) -> Judgment {
   spec is_right = (old self).trial_of(name)?.riddle.answer == object
   claim is_right == (succeeds and result is :passed)
   claim if old @players.row(name) is some(before) {
@@ -123,19 +128,19 @@ pub fn State.guess(edit self, name: PlayerName, object: ObjectName, now: Moment)
     fail Refusal.not_a_choice
   }
 
-  judgment = player.guess(object, now)
+  judgment = player.guess(object, clock_time)
   @players.put(name, player)
   if player.trial is none { @end_trial(name, trial) }
   judgment
 }
 
-pub fn State.give_up(edit self, name: PlayerName, now: Moment) {
+pub fn State.give_up(edit self, name: PlayerName, clock_time: Moment) {
   claim if (old self).trial_of(name) is not none { @settles_credit(old self, name) }
   claim identical(@museum, old @museum)
 
   var player = @player(name)
   trial = player.open_trial()
-  player.give_up(now)
+  player.give_up(clock_time)
   @players.put(name, player)
   @end_trial(name, trial)
 }
