@@ -18,11 +18,20 @@ table Verb | affirmed: Str | denied: Str | own_affirmed: Str | own_denied: Str {
   be       | "is"          | "is not"    | "I am"            | "I am not"
 }
 
-// Returns the verb that these words begin with, whether it's affirmed, and how many words it takes.
-fn leading_verb(typed: [Str]) -> (Verb, Bool, Size)? {
+// If these words begin with a form of "does not have", returns how many of them it takes.
+pub fn do_not_have_size(typed: [Text]) -> Size? {
   match typed {
-    ["does" | "do", "not", "have", ..] => (:have, false, 3)
-    ["doesn't" | "don't", "have", ..] | ["has" | "have", "no", ..] => (:have, false, 2)
+    ["does" | "do", "not", "have", ..] => 3
+    ["doesn't" | "don't", "have", ..] => 2
+    else => none
+  }
+}
+
+// Returns the verb that these words begin with, whether it's affirmed, and how many words it takes.
+fn leading_verb(typed: [Text]) -> (Verb, Bool, Size)? {
+  if do_not_have_size(typed) is some(size) { return (:have, false, size) }
+  match typed {
+    ["has" | "have", "no", ..] => (:have, false, 2)
     ["has" | "have", ..] => (:have, true, 1)
     ["cannot" | "can't", ..] => (:can, false, 1)
     ["can", "not", ..] => (:can, false, 2)
@@ -35,7 +44,7 @@ fn leading_verb(typed: [Str]) -> (Verb, Bool, Size)? {
 }
 
 pub fn parse(typed: [Text]) -> WordedClue? {
-  (verb, holds, verb_size) = try leading_verb(typed.map(word => word[..]))
+  (verb, holds, verb_size) = try leading_verb(typed)
   var rest = typed[verb_size..], article: Text? = none
   if verb is :have and rest.first() is some(first) and words.is_article(first) {
     article = first

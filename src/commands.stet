@@ -2,11 +2,12 @@
 // is discarded if it's refused.
 import ./clues { Clue, Trait }
 import ./museum { Museum }
-import ./protocol { Readings, Statement }
+import ./protocol
 import ./questions { Question }
 import ./refusal { Refusal }
 import ./riddles { Riddle }
 import ./state { State }
+import ./statements { Statement }
 import ./wording
 import ./words { ObjectName, PlayerName }
 
@@ -183,15 +184,12 @@ pub fn run(
       "Removed {object}."
     }
     :vouch(readings) => {
-      statement = intended(state.museum, readings)
+      statement = statements.to_vouch(readings, state.museum)
       fact = state.museum.vouch(statement.object, statement.said, player)
       "Noted. {wording.fact(statement.object, statement.said.clue.about, fact)}"
     }
     :retract(readings) => {
-      // An object that was added since they vouched may have given their words another reading.
-      statement = readings.last_where(
-        it => state.museum.has_vouched(it.object, it.said.clue, player)
-      ) else intended(state.museum, readings)
+      statement = statements.to_retract(readings, state.museum, player)
       fact = state.museum.retract(statement.object, statement.said.clue, player)
       if fact.voices.is_empty() { return "Retracted." }
       "Retracted. {wording.fact(statement.object, statement.said.clue.about, fact)}"
@@ -221,7 +219,7 @@ pub fn answer_question(
   claim if question.is_withdrawn(old state.museum) { fails and identical(state, old state) }
 
   if question.is_withdrawn(state.museum) { fail Refusal.no_question }
-  statement = Statement { object: question.object, said: question.said(holds) }
+  statement = Statement(question.object, question.said(holds))
   run(edit state, player, :vouch([statement]), clock_time)
 }
 
@@ -244,11 +242,3 @@ fn rebuttal(museum: Museum, riddle: Riddle, object: ObjectName) -> Text {
 }
 
 fn dismissal(riddle: Riddle) -> Text { "The answer was {riddle.answer}. She turns you away." }
-
-// The reading with the longest name that's in the museum or the storeroom.
-fn intended(museum: Museum, readings: Readings) -> Statement {
-  readings.last_where(it => {
-    museum.objects.has(it.object)
-      and (not it.only_if_saved or museum.facts.has((it.object, it.said.clue.about)))
-  }) else fail Refusal.no_such_object
-}

@@ -1,6 +1,6 @@
 // Parses a signed-in player's line into a request.
-import ./clues { WordedClue }
 import ./refusal { Refusal }
+import ./statements { Readings }
 import ./words { ObjectName }
 
 pub type Request =
@@ -32,16 +32,6 @@ pub type Command =
   | give_up
 
 pub type WaitingCommand = wait | leave
-
-pub data Statement {
-  object: ObjectName,
-  said: WordedClue,
-  only_if_saved: Bool = false,  // whether it can only mean a fact that the object already has
-}
-
-// "tin can has a lid" might be about a tin or a tin can, so only the museum can say what it means.
-// These are the possibilities, from the shortest name to the longest.
-pub type Readings = List<Statement>
 
 pub const help = """
   wait                    get in line for a riddle
@@ -75,8 +65,8 @@ pub fn parse(line: [u8]) -> Request {
     "add" => :command(:add(parse_object(rest)))
     "remove" => :command(:remove(parse_object(rest)))
     "look" => :query(:look(parse_object(rest)))
-    "vouch" => :command(:vouch(parse_statement(rest)))
-    "retract" => :command(:retract(parse_statement(rest)))
+    "vouch" => :command(:vouch(statements.parse(rest)))
+    "retract" => :command(:retract(statements.parse(rest)))
     "question" if rest.is_empty() => :question(none)
     "question" => :question(parse_object(rest))
     "yes" if rest.is_empty() => :yes_or_no(true)
@@ -99,36 +89,4 @@ pub fn parse(line: [u8]) -> Request {
 
 fn parse_object(typed: [Text]) -> ObjectName {
   words.object_name(typed) else fail Refusal.bad_object
-}
-
-fn parse_statement(typed: [Text]) -> Readings {
-  var readings = List<Statement>()
-  for at in 1..typed.size {
-    object = words.object_name(typed[..at]) else continue
-    fact = without_idle_any(typed, at)
-    if clues.parse(fact) is some(said) { readings.push(Statement { object, said }) }
-
-    // A saved fact may have such an "any" in it, and still goes by the words that `look` shows.
-    if fact != typed[at..]
-        and clues.parse(typed[at..]) is some(said)
-        and said.in_third_person() == typed[at..].join(" ") {
-      readings.push(Statement { object, said, only_if_saved: true })
-    }
-  }
-
-  if readings.is_empty() { fail Refusal.bad_statement }
-  readings
-}
-
-// The words from `start` on, except for the "any" of a denial such as "does not have any".
-fn without_idle_any(typed: [Text], start: Size) -> List<Text> {
-  var kept = List<Text>()
-  for at in start..typed.size {
-    match typed[..=at] {
-      [.., "does" | "do", "not", "have", "any"] | [.., "doesn't" | "don't", "have", "any"] => {}
-      else => kept.push(typed[at])
-    }
-  }
-
-  kept
 }
