@@ -109,7 +109,7 @@ pub fn run(
   }
 
   claim if succeeds and command is :remove(object) {
-    state.museum.objects.row(object) is none and state.museum.facts.count_in(:under(object)) == 0
+    state.museum.inventory.row(object) is none and state.museum.facts.count_in(:under(object)) == 0
   }
 
   // A question is withdrawn exactly when its object is removed, and nothing brings it back.
@@ -144,7 +144,7 @@ pub fn run(
   claim if command is :answer(object)
       and (old state).trial_of(player) is some(trial)
       and trial.riddle.answer != object {
-    if (old state).museum.objects.row(object)?.first_revision is some(first)
+    if (old state).museum.inventory.row(object)?.first_revision is some(first)
         and first <= trial.museum_revision {
       succeeds
         and state.trial_of(player)?.is_last_guess

@@ -21,7 +21,10 @@ pub fn Interview.new(player: PlayerName) -> Interview { Interview { player } }
 // open if they're refused.
 pub fn Interview.begin(edit self, named: ObjectName?) -> Text {
   state = database.state()
-  if named is some(object) and not state.museum.objects.has(object) { fail Refusal.no_such_object }
+  if named is some(object) and not state.museum.inventory.has(object) {
+    fail Refusal.no_such_object
+  }
+
   @named = named
   @ask_next(state)
 }

@@ -5,7 +5,7 @@ import ./words { PlayerName }
 
 // A place is cleared just after its visit ends, or once the disk allows. Until then it's no place
 // of the player's on a later visit.
-data Place { ticket: Int, visit: VisitId, is_stalled: Bool = false }
+data Place { ticket: Int, visit: VisitId, was_told_stumped: Bool = false }
 data Order { ticket: store.Index<Int> }
 
 Order is store.Indexes<PlayerName, Place> {
@@ -41,17 +41,19 @@ pub fn Line.leave(edit self, visit: Visit) {
 // Clears the player's place, whichever visit it's from.
 pub fn Line.remove(edit self, player: PlayerName) { @places.remove(player) }
 
-// Whether the player has been told that the sphinx ran out of riddles while they waited.
-pub fn Line.is_stalled(self, visit: Visit) -> Bool {
-  @has(visit) and @places.get(visit.player)?.is_stalled == true
+// Whether the player has been told that the sphinx is stumped, since they got in line.
+pub fn Line.was_told_stumped(self, visit: Visit) -> Bool {
+  @has(visit) and @places.get(visit.player)?.was_told_stumped == true
 }
 
-// Whether anyone has joined the line since the last `announce_stall`.
-pub fn Line.awaits_word(self) -> Bool { @last_place()?.is_stalled == false }
+// Whether anyone has joined the line since the last `announce_stumped`.
+pub fn Line.awaits_word(self) -> Bool { @last_place()?.was_told_stumped == false }
 
-pub fn Line.announce_stall(edit self) {
+pub fn Line.announce_stumped(edit self) {
   for (player, place) in @places.all().to_list() {
-    if not place.is_stalled { @places.put(player, Place { ..place, is_stalled: true }) }
+    if not place.was_told_stumped {
+      @places.put(player, Place { ..place, was_told_stumped: true })
+    }
   }
 }
 

@@ -18,14 +18,16 @@ pub data Exhibit {
   number: Int = 0,       // tells it from an earlier object of the same name
 }
 
+// The inventory has every object, whether it's on show or in the storeroom. To players, and in
+// comments, "in the museum" means on show.
 pub type Museum {
-  pub readonly objects: store.Table<ObjectName, Exhibit> = store.Table(max_rows: max_objects),
+  pub readonly inventory: store.Table<ObjectName, Exhibit> = store.Table(max_rows: max_objects),
   pub readonly facts: store.Table<(ObjectName, Trait), Fact> = store.Table(),
   pub readonly revision: Int = 0,     // goes up when the material for riddles changes
   pub readonly last_number: Int = 0,  // of the last object that was added
 }
 
-pub Museum is store.Tables
+pub Museum is store.Tables { inventory as "objects" }
 
 pub fn Museum.new() -> Museum { Museum {} }
 
@@ -60,7 +62,7 @@ pub fn has_right_revision(before: Museum, after: Museum) -> Bool {
       before.facts,
       (_, was, became) => has_risen or was?.verdict() == became?.verdict(),
     )
-    and after.objects.all_changes(before.objects, (_, was, became) => {
+    and after.inventory.all_changes(before.inventory, (_, was, became) => {
       if became?.first_revision is some(first) {
         before.revision < first <= after.revision
       } else {
@@ -73,23 +75,23 @@ pub fn has_right_revision(before: Museum, after: Museum) -> Bool {
 
 // Whether the object is in the museum itself, and not in the storeroom.
 pub spec fn Museum.is_on_show(self, name: ObjectName) -> Bool {
-  @objects.row(name)?.first_revision is not none
+  @inventory.row(name)?.first_revision is not none
 }
 
 pub fn Museum.shows(self, name: ObjectName) -> Bool {
   claim result == @is_on_show(name)
 
-  @objects.get(name)?.first_revision is not none
+  @inventory.get(name)?.first_revision is not none
 }
 
 // In alphabetical order.
 pub fn Museum.names_on_show(self) -> List<ObjectName> {
-  @objects.all().keys().filter(name => @shows(name))
+  @inventory.all().keys().filter(name => @shows(name))
 }
 
 // In alphabetical order.
 pub fn Museum.names_in_storeroom(self) -> List<ObjectName> {
-  @objects.all().keys().filter(name => not @shows(name))
+  @inventory.all().keys().filter(name => not @shows(name))
 }
 
 // A rule for every saved change. An object is on show once a fact about it is confirmed, and stays
@@ -101,7 +103,7 @@ pub fn shows_all_described(before: Museum, after: Museum) -> Bool {
       or became?.verdict() is none
       or became?.verdict() == was?.verdict(),
   )
-    and after.objects.all_changes(before.objects, (name, _, became) => {
+    and after.inventory.all_changes(before.inventory, (name, _, became) => {
       after.shows(name)
         or not before.shows(name)
         or (became is none and after.facts.count_under(name) == 0)
@@ -114,21 +116,21 @@ pub fn Museum.add(edit self, name: ObjectName, donor: PlayerName, clock_time: Mo
   claim has_right_revision(old self, self)
 
   // No riddle counts it as a choice.
-  claim if succeeds { @objects.row(name) is not none and not @is_on_show(name) }
+  claim if succeeds { @inventory.row(name) is not none and not @is_on_show(name) }
 
   // A taken name is refused with where its object really is, and no other name is called taken.
   spec is_shown = (old self).is_on_show(name)
-  spec is_stored = old @objects.row(name) is not none and not is_shown
+  spec is_stored = old @inventory.row(name) is not none and not is_shown
   claim if is_shown { fails Refusal.object_exists } else { never fails Refusal.object_exists }
   claim if is_stored { fails Refusal.object_stored } else { never fails Refusal.object_stored }
 
   if @shows(name) { fail Refusal.object_exists }
-  if @objects.has(name) { fail Refusal.object_stored }
-  if @objects.size() >= max_objects { fail Refusal.museum_full }
-  donated = @objects.all().values().count(exhibit => exhibit.donor == donor)
+  if @inventory.has(name) { fail Refusal.object_stored }
+  if @inventory.size() >= max_objects { fail Refusal.museum_full }
+  donated = @inventory.all().values().count(exhibit => exhibit.donor == donor)
   if donated >= max_objects_per_donor { fail Refusal.too_many_donations }
   @last_number += 1
-  @objects.insert(name, Exhibit {
+  @inventory.insert(name, Exhibit {
     donor,
     added_at: clock_time,
     first_revision: none,
@@ -136,14 +138,14 @@ pub fn Museum.add(edit self, name: ObjectName, donor: PlayerName, clock_time: Mo
   })
 }
 
-// Whether an object of this name has been here, in either place, ever since `last_number` was that.
-pub fn Museum.has_held(self, name: ObjectName, last_number: Int) -> Bool {
-  @objects.get(name)?.number is some(number) and number <= last_number
+// Whether the object has been on show or in the storeroom ever since `last_number` was that.
+pub fn Museum.is_in_inventory_since(self, name: ObjectName, last_number: Int) -> Bool {
+  @inventory.get(name)?.number is some(number) and number <= last_number
 }
 
 // Whether the object has been on show ever since that revision.
-pub fn Museum.has_kept(self, name: ObjectName, since: Int) -> Bool {
-  @objects.get(name)?.first_revision is some(first) and first <= since
+pub fn Museum.is_on_show_since(self, name: ObjectName, revision: Int) -> Bool {
+  @inventory.get(name)?.first_revision is some(first) and first <= revision
 }
 
 // An object on show that has lost its confirmed facts might fit any riddle, so it would silence the
@@ -167,8 +169,8 @@ pub fn Museum.remove(edit self, name: ObjectName, player: PlayerName, clock_time
   }
 
   claim if succeeds {
-    @objects.differs_only_at(old @objects, name)
-      and @objects.row(name) is none
+    @inventory.differs_only_at(old @inventory, name)
+      and @inventory.row(name) is none
       and @facts.count_in(:under(name)) == 0
   } else {
     identical(self, old self)
@@ -184,12 +186,12 @@ pub fn Museum.remove(edit self, name: ObjectName, player: PlayerName, clock_time
 
   claim succeeds
     == (is_blank
-      and old @objects.row(name) is some(given)
+      and old @inventory.row(name) is some(given)
       and (given.donor == player
         or clock_time - given.added_at >= 10m
         or given.added_at - clock_time >= 10m))
 
-  exhibit = @objects.get(name) else fail Refusal.no_such_object
+  exhibit = @inventory.get(name) else fail Refusal.no_such_object
   label = @facts_about(name)
   if label.any(((_, fact)) => fact.verdict() is not none) { fail Refusal.object_described }
 
@@ -203,7 +205,7 @@ pub fn Museum.remove(edit self, name: ObjectName, player: PlayerName, clock_time
   }
 
   _ = @facts.remove_range(:under(name))
-  @objects.remove(name)
+  @inventory.remove(name)
   if exhibit.first_revision is not none { @revision += 1 }
 }
 
@@ -243,11 +245,11 @@ spec fn Museum.admits_on_confirming(
 ) -> Bool {
   verdict = @confirmed(object, about)
   if before.is_on_show(object) or verdict is none or verdict == before.confirmed(object, about) {
-    identical(@objects, before.objects)
+    identical(@inventory, before.inventory)
   } else {
-    @objects.differs_only_at(before.objects, object)
-      and before.objects.row(object) is some(stored)
-      and @objects.row(object) == some(Exhibit { ..stored, first_revision: @revision })
+    @inventory.differs_only_at(before.inventory, object)
+      and before.inventory.row(object) is some(stored)
+      and @inventory.row(object) == some(Exhibit { ..stored, first_revision: @revision })
   }
 }
 
@@ -259,7 +261,7 @@ pub fn Museum.verdict(self, object: ObjectName, about: Trait) -> Bool? {
 }
 
 pub fn Museum.facts_about(self, object: ObjectName) -> List<(Trait, Fact)> {
-  claim succeeds == (@objects.row(object) is not none)
+  claim succeeds == (@inventory.row(object) is not none)
   claim if succeeds { result.size == @facts.count_in(:under(object)) }
   claim if succeeds {
     every (about, fact) in result { identical(@facts.row((object, about)), some(fact)) }
@@ -271,7 +273,7 @@ pub fn Museum.facts_about(self, object: ObjectName) -> List<(Trait, Fact)> {
     }
   }
 
-  if not @objects.has(object) { fail Refusal.no_such_object }
+  if not @inventory.has(object) { fail Refusal.no_such_object }
 
   // The facts are moved, since `map` would copy each a second time.
   rows = @facts.all().under(object).to_list()
@@ -327,13 +329,13 @@ pub fn Museum.vouch(edit self, object: ObjectName, said: WordedClue, witness: Pl
   }
 
   // Only an unknown object or a crowded label is a reason to refuse.
-  claim if @objects.row(object) is none {
+  claim if @inventory.row(object) is none {
     fails
   } else if old @facts.count_in(:under(object)) < 100 {
     succeeds
   }
 
-  if not @objects.has(object) { fail Refusal.no_such_object }
+  if not @inventory.has(object) { fail Refusal.no_such_object }
   var fact = @facts.get((object, said.clue.about)) else Fact()
   if fact.voices.is_empty() and @is_at_fact_limit(object) { fail Refusal.too_many_facts }
   if not fact.voices.has(witness) and @is_at_witness_limit(object, witness) {
@@ -385,6 +387,6 @@ fn Museum.save_fact(edit self, object: ObjectName, about: Trait, fact: Fact) {
 
 // Moves an object from the storeroom into the museum.
 fn Museum.admit(edit self, name: ObjectName) {
-  stored = @objects.get(name) else panic("a fact is about an object")
-  @objects.put(name, Exhibit { ..stored, first_revision: @revision })
+  stored = @inventory.get(name) else panic("a fact is about an object")
+  @inventory.put(name, Exhibit { ..stored, first_revision: @revision })
 }

@@ -50,11 +50,12 @@ test "an object isn't taken for an earlier one with the same name, donor and tim
   since = museum.last_number
   for witness in ["ann", "bo"] { _ = museum.vouch("dog", has("teeth"), witness) }
   museum.remove("saw", "ann", now)
-  expect not museum.has_held("saw", since)
+  expect not museum.is_in_inventory_since("saw", since)
 
   museum.add("saw", "ann", now)
-  expect museum.has_held("comb", since) and museum.has_held("dog", since)
-  expect not museum.has_held("saw", since) and museum.has_held("saw", museum.last_number)
+  expect museum.is_in_inventory_since("comb", since) and museum.is_in_inventory_since("dog", since)
+  expect not museum.is_in_inventory_since("saw", since)
+    and museum.is_in_inventory_since("saw", museum.last_number)
 }
 
 test "material can't come or go without a new revision" {
@@ -88,7 +89,7 @@ test "a new object can't be dated before it came, or after" {
   var after = copy before
   after.revision += 1
   first_revision = before.revision + each(0, 2)
-  after.objects.put(each("dog", "kite"), Exhibit { donor: "ann", added_at: now, first_revision })
+  after.inventory.put(each("dog", "kite"), Exhibit { donor: "ann", added_at: now, first_revision })
   expect not has_right_revision(before, after)
 }
 
@@ -99,8 +100,8 @@ test "nothing with a confirmed fact can be outside the museum, and nothing goes 
   confirmed = before.facts.get(("comb", "have teeth")) else panic("the comb has teeth")
   match each(0..3) {
     0 => after.facts.put((each("dog", "yeti"), "have teeth"), confirmed)
-    1 => after.objects.put(each("comb", "saw"), stored)
-    else => after.objects.remove("comb")
+    1 => after.inventory.put(each("comb", "saw"), stored)
+    else => after.inventory.remove("comb")
   }
 
   expect not shows_all_described(before, after)

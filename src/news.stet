@@ -5,7 +5,7 @@ import ./words { PlayerName }
 
 // A connection keeps the last News that it saw, and reports the difference. So a client that falls
 // behind skips ahead, and nothing piles up for it.
-pub data News { riddle_number: Int? = none, is_stalled: Bool = false, credit: Size }
+pub data News { riddle_number: Int? = none, was_told_stumped: Bool = false, credit: Size }
 
 // What a new connection has seen. It has yet to hear any riddle that's open, but old credit isn't
 // news.
@@ -17,7 +17,7 @@ pub fn latest(state: State, visit: Visit) -> News {
   player = state.player(visit.player)
   News {
     riddle_number: player.trial?.number,
-    is_stalled: state.line.is_stalled(visit),
+    was_told_stumped: state.line.was_told_stumped(visit),
     credit: player.credit,
   }
 }
@@ -39,7 +39,7 @@ pub fn report(state: State, visit: Visit, seen: News) -> Text {
     text.add("* {trial.text()}\n")
   }
 
-  if state.line.is_stalled(visit) and not seen.is_stalled {
+  if state.line.was_told_stumped(visit) and not seen.was_told_stumped {
     text.add("* The sphinx needs material. You keep your place. To help her, type: question\n")
   }
 

@@ -44,8 +44,8 @@ pub fn show(museum: Museum, page: Int) -> Text {
 
   var text = "She cannot tell these apart (page {page} of {total.ceil_div(page_size)}):"
   for (first, second) in pairs {
-    hint = question(museum, catalog, first, second)
-      else question(museum, catalog, second, first)
+    hint = hint_about(museum, catalog, first, second)
+      else hint_about(museum, catalog, second, first)
       else "What is true of just one of them?"
     text.add("\n  {catalog.names[first]} and {catalog.names[second]}. {hint}")
   }
@@ -53,9 +53,9 @@ pub fn show(museum: Museum, page: Int) -> Text {
   text
 }
 
-// Asks about something that's confirmed of `known` and unknown of its lookalike. She picks the
+// Points to something that's confirmed of `known` and unknown of its lookalike. She picks the
 // rarest such thing, which is the likeliest to set them apart.
-fn question(museum: Museum, catalog: Catalog, known: Size, lookalike: Size) -> Text? {
+fn hint_about(museum: Museum, catalog: Catalog, known: Size, lookalike: Size) -> Text? {
   open = catalog.confirmed[known].filter(at => not catalog.columns[at].fits.has(lookalike))
   rarest = try open.min_by(at => catalog.columns[at].fits.count())
   worded = museum.word(catalog.names[known], catalog.columns[rarest].clue)

@@ -45,7 +45,7 @@ fn storeroom_line(museum: Museum) -> Text {
 }
 
 fn look(museum: Museum, object: ObjectName) -> Text {
-  exhibit = museum.objects.get(object) else fail Refusal.no_such_object
+  exhibit = museum.inventory.get(object) else fail Refusal.no_such_object
   var text = "{object}, given by {exhibit.donor}"
   facts = museum.facts_about(object).sorted_by(((_, fact)) => fact.verdict() is none)
   if facts.is_empty() { text.add("\n  Nothing is known. Type: vouch {object} FACT") }

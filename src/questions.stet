@@ -16,7 +16,7 @@ pub data Question {
 
 // It's withdrawn once its object is removed, even if that name is added again.
 pub fn Question.is_withdrawn(self, museum: Museum) -> Bool {
-  not museum.has_held(@object, @last_number)
+  not museum.is_in_inventory_since(@object, @last_number)
 }
 
 // What a yes or a no says of the object.
@@ -128,7 +128,7 @@ fn count_lookalikes(lookalikes: [BitSet], among: BitSet) -> Counts {
 
 // A fact keeps its article after its last affirmer has gone, and that one doesn't count.
 fn article_for(museum: Museum, object: ObjectName, about: Trait) -> Text? {
-  for name in [object] + museum.objects.all().keys() {
+  for name in [object] + museum.inventory.all().keys() {
     if museum.facts.get((name, about)) is some(fact) and fact.count(true) > 0 {
       return fact.article
     }

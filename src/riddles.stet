@@ -132,7 +132,8 @@ pub proof fn every_object_is_described(museum: Museum, riddle: Riddle, object: O
 // Those who made a fair riddle possible: the donor of its answer, and the witnesses on the winning
 // side of each confirmed fact about its clues, whether that fits an object or rules one out.
 pub fn contributors(museum: Museum, riddle: Riddle) -> Set<PlayerName> {
-  exhibit = museum.objects.get(riddle.answer) else panic("a fair riddle's answer is in the museum")
+  exhibit =
+    museum.inventory.get(riddle.answer) else panic("a fair riddle's answer is in the museum")
   var found = Set.of([exhibit.donor])
   for object in museum.names_on_show() {
     for clue in riddle.clues {

@@ -39,7 +39,7 @@ fn take_turn(stumped_at: Int?) -> Int? {
     }
   }
 
-  change(state => if state.museum.revision == revision { state.line.announce_stall() })
+  change(state => if state.museum.revision == revision { state.line.announce_stumped() })
   revision
 }
 

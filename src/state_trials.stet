@@ -109,7 +109,7 @@ pub fn State.guess(
   // A wrong guess counts only if the object has been in the museum since the riddle was asked.
   claim if (old self).trial_of(name) is some(trial) and not is_right {
     succeeds
-      == (@museum.objects.row(object)?.first_revision is some(first)
+      == (@museum.inventory.row(object)?.first_revision is some(first)
         and first <= trial.museum_revision)
   }
 
@@ -124,7 +124,7 @@ pub fn State.guess(
 
   var player = @player(name)
   trial = player.open_trial()
-  if object != trial.riddle.answer and not @museum.has_kept(object, trial.museum_revision) {
+  if object != trial.riddle.answer and not @museum.is_on_show_since(object, trial.museum_revision) {
     fail Refusal.not_a_choice
   }
 

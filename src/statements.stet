@@ -43,7 +43,7 @@ pub fn parse(typed: [Text]) -> Readings {
 // fact.
 pub fn to_vouch(readings: Readings, museum: Museum) -> Statement {
   readings.last_where(it => {
-    museum.objects.has(it.object)
+    museum.inventory.has(it.object)
       and (not it.keeps_idle_any or museum.facts.has((it.object, it.said.clue.about)))
   }) else fail Refusal.no_such_object
 }

@@ -28,7 +28,7 @@ pub type Survey {
 // If an object is `named`, she may ask about no other.
 pub fn Survey.new(museum: Museum, player: PlayerName, named: ObjectName?, skips: Skips) -> Survey {
   claim every name: ObjectName {
-    result.names.has(name) == (museum.objects.row(name) is not none)
+    result.names.has(name) == (museum.inventory.row(name) is not none)
   }
 
   claim every object: Int, about: Trait {
@@ -37,7 +37,7 @@ pub fn Survey.new(museum: Museum, player: PlayerName, named: ObjectName?, skips:
         and may_ask(museum, player, named, skips, result.names[object], about))
   }
 
-  names = museum.objects.all().keys()
+  names = museum.inventory.all().keys()
   var topics = Map<Trait, Topic>(), open_to_voices = BitSet(), open_to_new_facts = BitSet()
   for object, name in names {
     invariant every i: Int, about: Trait, mark: Mark {
@@ -63,7 +63,7 @@ pub fn Survey.new(museum: Museum, player: PlayerName, named: ObjectName?, skips:
 
   // What's known of an object is recorded at its position.
   prove every name: ObjectName, about: Trait {
-    if museum.objects.row(name) is not none and is_known(museum, player, name, about) {
+    if museum.inventory.row(name) is not none and is_known(museum, player, name, about) {
       names.find(name) is some(i) and is_marked(topics, i, about, :known)
     }
   }
@@ -186,7 +186,7 @@ pub spec fn may_ask(
     and not is_skipped(skips, object, about)
     and (museum.facts.row((object, about)) is not none
       or (takes_new_facts(museum, named, object) and any other: ObjectName {
-        museum.objects.row(other) is not none and is_known(museum, player, other, about)
+        museum.inventory.row(other) is not none and is_known(museum, player, other, about)
       }))
 }
 
@@ -204,7 +204,7 @@ spec fn is_open(
   named: ObjectName?,
   object: ObjectName,
 ) -> Bool {
-  museum.objects.row(object) is not none
+  museum.inventory.row(object) is not none
     and (named is none or named == object)
     and not museum.is_at_witness_limit(object, player)
 }
