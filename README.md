@@ -127,8 +127,8 @@ you type, remembering your open question, or sending the reply.
 - When a riddle ends, each player on its list of contributors gets one credit. Making that list is
   only tested. Nobody loses a passage or a credit.
 - Nobody is asked more than 100 riddles that count toward one date.
-- You can always retract what you vouched for. Nobody else can change it, except by removing its object,
-  and no one player can erase a fact that the others confirm.
+- You can always retract what you vouched for. Nobody else can change it, except by removing its
+  object, and no one player can erase a fact that the others confirm.
 - The notebook picks exactly the pairs of objects in the museum that no confirmed fact tells apart.
 - She never chooses a question about what's confirmed, or what you've vouched for or against. Your yes
   or no changes only your own word on that one fact.
@@ -136,15 +136,16 @@ you type, remembering your open question, or sending the reply.
   it's open, though that isn't proved of games saved by earlier builds.
 
 ## What's only tested
-Everything else is only tested, including:
+Tests check the following on many sample games, but there's no proof of them.
 
-- She finds a riddle whenever one is left, and prefers short ones with misleading clues. Her search isn't proved, so
-  each riddle that it finds has to pass a proved check of fairness.
+- She finds a riddle whenever one is left, and prefers short ones with misleading clues. Each riddle
+  that her search finds has to pass a proved check of fairness.
 - She understands your lines as NOTES.md says, asks the most useful question first, and words her
   replies correctly.
 - Signing in works, the line keeps its order, and your place lasts while you have a connection.
 - A game that was saved by an earlier build carries on.
-- A crash, a failing disk or players acting at once can't lose or repeat a riddle, a passage or a credit.
+- A crash, a failing disk or players acting at once can't lose or repeat a riddle, a passage or a
+  credit.
 - Nothing that she says gives away a password's hash, or the answer to an open riddle.
 
 ## For programmers
